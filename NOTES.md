@@ -1,0 +1,17 @@
+# Notes
+
+## Open questions
+- The spec doesn't say what counts as playing the whole name. It's read strictly here: a drummer
+  may not play the name's strokes one after another, in any rhythm at all.
+- The spec doesn't say what happens to a name that can't be hidden, as when a praise phrase has
+  the name in it. The birth is refused with the reason, and its phrases are never altered.
+
+## Rules that must always hold
+1. Neither drummer ever plays the whole name.
+2. At the bend I hear the name just as I wrote it, over and over.
+3. I don't hear the name anywhere else on the river.
+4. Only travel time brings the name out. The drummers keep one steady pulse all night, nothing is
+   added at the bend, and if sound took no time there would be no name.
+5. Every stroke on the cloth is one that I hear, and every stroke that I hear is on the cloth.
+6. The two dyes are in register at the bend, and nowhere else.
+7. Each drummer plays all the praise that I wrote, in my order.
