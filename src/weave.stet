@@ -1,0 +1,74 @@
+// Deals the name's strokes between the drummers, and sets them among the praise.
+//
+// A part is a run of rounds, all of one size. Each has the drummer's share of the name, a breath,
+// the next praise phrase, and rests to fill it out.
+import ./birth { Drummer, Mark, Repeat }
+
+pub const breath = 2  // Pulses of rest on each side of the praise.
+
+// The name is spoken at half the speed of the praise, so a rest goes between each two marks.
+pub fn spoken(name: [Mark]) -> List<Mark> {
+  require name.size > 0
+  claim result.size == 2 * name.size - 1
+  claim every at, mark in name { result[2 * at] == mark }
+  claim every at in 1..name.size { result[2 * at - 1] is none }
+
+  List.filled_by(2 * name.size - 1, at => if at % 2 == 0 { name[at / 2] } else { none })
+}
+
+// The name's marks, with who strikes each. It doesn't matter who is given a rest.
+pub data Deal { name: List<Mark>, players: List<Drummer> } where name.size == players.size
+
+// Gives the name's first stroke to the first of `players`, its second to the second, and so on.
+pub fn deal(take name: List<Mark>, players: [Drummer]) -> Deal {
+  claim result.name == old name
+
+  var by_pulse = List<Drummer>(), dealt = 0
+  for mark in name {
+    by_pulse.push(players[dealt])
+    if mark is not none and dealt < players.size - 1 { dealt += 1 }
+  }
+
+  Deal { name, players: by_pulse }
+}
+
+// Returns the praise for each round. A line that runs out starts again.
+pub fn praise_by_round(line: [Repeat], rounds: Size) -> List<List<Mark>> {
+  require line.size > 0
+  claim result.size == rounds
+
+  var praise = List<List<Mark>>()
+  loop {
+    invariant praise.size <= rounds
+
+    for repeat in line {
+      invariant praise.size <= rounds
+
+      for _ in 0..repeat.times {
+        invariant praise.size <= rounds
+
+        if praise.size == rounds { return praise }
+        praise.push(repeat.phrase.marks)
+      }
+    }
+  }
+}
+
+// Returns all that a drummer plays, with a mark for each pulse.
+pub fn part(drummer: Drummer, dealt: Deal, praise: [List<Mark>], round_size: Size) -> List<Mark> {
+  require round_size > 0
+  claim result.size == praise.size * round_size
+
+  List.filled_by(praise.size * round_size, pulse => {
+    mark_in_round(drummer, dealt, praise[pulse / round_size], pulse % round_size)
+  })
+}
+
+fn mark_in_round(drummer: Drummer, dealt: Deal, praise: [Mark], at: Size) -> Mark {
+  if at < dealt.name.size {
+    return if dealt.players[at] == drummer { dealt.name[at] } else { none }
+  }
+
+  in_praise = at - dealt.name.size - breath
+  if 0 <= in_praise < praise.size { praise[in_praise] } else { none }
+}
