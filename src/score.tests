@@ -1,0 +1,83 @@
+import ./birth { Stroke, spell }
+import ./notation
+import ./samples { AnyBirth, composed }
+
+fn letters(marks: [Mark]) -> Text { spell(marks).replace(" ", "").replace(".", "") }
+
+fn with_name(name: Str, praise: Str = "//.\\\\") -> Score {
+  composed("name Ni = {name}\npraise p = {praise}\nindigo p\nochre p")
+}
+
+test "the drummers take turns with the name, and then play their praise" {
+  rains = samples.rains()
+  expect spell(rains.indigo[..25]) == `H . . . / . . . . . L . . . . H H . H H L . . . .`
+  expect spell(rains.ochre[..25]) == `. . L . . . . . \ . . . H . . L L . / L . L L . .`
+  expect (rains.round_size, rains.rounds()) == (25, 24)
+}
+
+test "the nearer drummer waits for the other's sound to catch up" {
+  rains = samples.rains()  // The bend is 281.25 m from indigo, and 168.75 m from ochre.
+  expect (rains.played_ms(:indigo, 0), rains.played_ms(:ochre, 0)) == (0, 827 - 496)
+  expect rains.played_ms(:ochre, 10) == 331 + 1500
+}
+
+test "neither drummer plays the whole name" (any_birth: AnyBirth) {
+  score = any_birth.composed() else return
+  for drummer in Drummer.all {
+    expect not letters(score.part(drummer)).contains(letters(score.birth.name.marks))
+  }
+}
+
+test "each drummer plays all of their praise, in order" (any_birth: AnyBirth) {
+  score = any_birth.composed() else return
+  for drummer in Drummer.all {
+    var round = 0
+    for repeat in score.birth.line(drummer) {
+      for _ in 0..repeat.times {
+        start = round * score.round_size + score.name.size + 2
+        expect score.part(drummer)[start..].starts_with(repeat.phrase.marks)
+        round += 1
+      }
+    }
+  }
+}
+
+test "a long line of praise lengthens the night" {
+  expect composed("name Ni = HL/H\npraise p = LL\nindigo p\nochre p x30 p").rounds() == 31
+}
+
+// If they took turns, this name would lock again wherever one drum slipped past the other.
+test "the drummers don't take turns with a name of one repeated stroke" {
+  share = with_name("HHHH").indigo[..7].list()
+  expect letters(share) == "HH" and spell(share) is not "H . . . H . ." | ". . H . . . H"
+}
+
+// Every way to give each drummer two of four strokes.
+const even_deals: List<Text> = ["iioo", "ioio", "iooi", "oiio", "oioi", "ooii"]
+
+fn can_hide(written: Birth, deal: Str) -> Bool {
+  name = weave.spoken(written.name.marks)
+  dealt = weave.deal(name, deal.bytes.map(c => if c == 'i' { Drummer.indigo } else { :ochre }))
+  praise = weave.praise_by_round(written.indigo, 24)
+  indigo = weave.part(:indigo, dealt, praise, 15)
+  ochre = weave.part(:ochre, dealt, praise, 15)
+  Score { birth: written, name, round_size: 15, indigo, ochre }.keeps_secret()
+}
+
+test "a name of four strokes is refused only if no even deal hides it" {
+  name = List.filled_by(4, _ => each(Stroke.all).symbol).join("")
+  written = notation.parse("name Ni = {name}\npraise p = HH.L\nindigo p\nochre p")
+  is_composed = (compose(written).round_size == 15) catch _ { false }
+  expect is_composed == even_deals.any(deal => can_hide(written, deal))
+}
+
+test "a birth that can't keep its secret is refused" {
+  expect with_name("HL/", "LH.L/") fails Refusal.name_in_praise("p")
+  expect with_name("HH", ".") fails Refusal.cannot_hide
+}
+
+test "a birth that wouldn't fit in a WAV file is refused" {
+  expect composed(
+    "name Ni = HL/H\npraise p = L\nindigo p\nochre p x4294967295"
+  ) fails Refusal.too_long
+}
