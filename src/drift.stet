@@ -1,0 +1,66 @@
+// What reaches a boat that drifts down the river while the drummers play. The sound and the cloth
+// are both made from this one list of arrivals, and its times count from the first stroke.
+import ./birth { Drummer, Mark, Stroke }
+import ./score { Score }
+
+const quiet_end_ms = 2500  // The boat drifts on after the last stroke, which rings out.
+
+pub data Arrival {
+  drummer: Drummer,
+  pulse: Int,  // Where it stands in the drummer's part.
+  stroke: Stroke,
+  is_open: Bool,  // It's left to ring, and not damped.
+  heard_ms: Int,
+}
+
+pub type Drift {
+  pub readonly score: Score,
+  pub readonly length_ms: Int,
+  pub readonly arrivals: List<Arrival>,  // In the order that they're heard.
+}
+
+pub fn Drift.new(take score: Score) -> Drift {
+  length_ms = quiet_end_ms + max(end_ms(score, :indigo), end_ms(score, :ochre))
+  var arrivals = arrivals_from(score, :indigo, length_ms) + arrivals_from(score, :ochre, length_ms)
+  arrivals.sort_by_int(arrival => arrival.heard_ms)
+  Drift { score, length_ms, arrivals }
+}
+
+// How far down the river the boat is, from 0 to 1.
+pub fn Drift.progress(self, time_ms: Int) -> F64 { progress_at(time_ms, @length_ms) }
+
+fn progress_at(time_ms: Int, length_ms: Int) -> F64 { F64(time_ms) / F64(length_ms) }
+
+// When the end of a part reaches the last landing.
+fn end_ms(score: Score, drummer: Drummer) -> Int {
+  score.played_ms(drummer, score.part(drummer).size) + score.water().travel_ms(drummer, 1.0)
+}
+
+fn arrivals_from(score: Score, drummer: Drummer, length_ms: Int) -> List<Arrival> {
+  part = score.part(drummer)
+  var arrivals = List<Arrival>()
+  for pulse, mark in part {
+    stroke = mark else continue
+    heard_ms = catch_up(score, drummer, score.played_ms(drummer, pulse), length_ms)
+    arrivals.push(Arrival { drummer, pulse, stroke, is_open: stands_alone(part, pulse), heard_ms })
+  }
+
+  arrivals
+}
+
+// Returns when a stroke reaches the boat, which moves on while the sound is on its way. The boat is
+// far slower than sound, so each guess is some ten times closer than the last.
+fn catch_up(score: Score, drummer: Drummer, played_ms: Int, length_ms: Int) -> Int {
+  var heard_ms = played_ms
+  for _ in 0..5 {
+    heard_ms = played_ms + score.water().travel_ms(drummer, progress_at(heard_ms, length_ms))
+  }
+
+  heard_ms
+}
+
+// A drummer damps the strokes of a run, and lets one with a rest on each side ring. That goes for
+// praise and name alike, so nothing here has to know which is which.
+fn stands_alone(part: [Mark], pulse: Int) -> Bool {
+  (pulse == 0 or part[pulse - 1] is none) and (pulse == part.size - 1 or part[pulse + 1] is none)
+}
