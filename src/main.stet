@@ -2,8 +2,10 @@
 import cli
 import io
 import system
-import ./birth
+import ./drift { Drift }
 import ./notation
+import ./report
+import ./score
 
 // Hides a child's name between two distant drums, and prints what each drummer plays.
 data Options {
@@ -14,7 +16,17 @@ Options is cli.Cli { birth as "BIRTH" }
 
 fn run(options: Options) {
   written = notation.parse(io.read_text(options.birth.path()))
-  Console.print("{written.title}\n{written.name.label} = {birth.spell(written.name.marks)}")
+  night = Drift(score.compose(written))
+  Console.print(report.text(night))
+}
+
+fn explain(refusal: score.Refusal) -> Text {
+  match refusal {
+    :name_in_praise(label) =>
+      "the praise '{label}' has the whole name in it, which no drummer may play"
+    :cannot_hide => "found no way to hide this name among this praise: try a longer name"
+    :too_long => "the drums would play for over six hours, which is too long for a WAV file"
+  }
 }
 
 fn complain(exit_code: u8, message: Str) -> u8 {
@@ -29,6 +41,7 @@ fn main() -> u8 {
         place = if mistake.line is some(line) { "line {line}: " } else { "" }
         complain(1, place + mistake.message)
       }
+      score.Refusal(refusal) => complain(1, explain(refusal))
       io.Error(reason) => complain(2, "{reason}")
     }
   }

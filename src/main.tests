@@ -10,11 +10,32 @@ fn with_tool(scene: fn()) {
   })
 }
 
-test "prints the birth" with scenarios {
+const rains_report = """
+  A daughter, born in the first rains
+  Nimowei Yaumoni = H L / . \\ L H
+
+  indigo    H . . . / . . . . . L . . . . H H . H H L . . . .  rain x2
+            H . . . / . . . . . L . . . . . H \\ . H H \\ . . .  heron x2
+  ochre     . . L . . . . . \\ . . . H . . L L . / L . L L . .  ferry x3
+            . . L . . . . . \\ . . . H . . . L L H . L L / . .  millet x1
+  the bend  H . L . / . . . \\ . L . H
+
+  The drums are 450 m apart, with a pulse of 150 ms. Ochre begins 331 ms after indigo.
+  The drift takes 1:33. The name is heard 7 times, from 0:34 to 0:59.
+
+  """
+
+test "prints both parts, and when the name is heard" with scenarios {
   with_tool(() => {
-    expect run_command("rains.birth") == CommandResult {
-      stdout: "A daughter, born in the first rains\nNimowei Yaumoni = H L / . \\ L H\n",
-    }
+    expect run_command("rains.birth") == CommandResult { stdout: rains_report }
+  })
+}
+
+test "says why a name can't be hidden" with scenarios {
+  with_tool(() => {
+    scenarios.write_file("loud", "name Ni = HL/\npraise p = HL./\nindigo p\nochre p")
+    message = "drums: the praise 'p' has the whole name in it, which no drummer may play\n"
+    expect run_command("loud") == CommandResult { exit_code: 1, stderr: message }
   })
 }
 

@@ -1,0 +1,51 @@
+// The announcement as text: what each drummer plays, and when to listen for the name.
+import ./birth { Drummer, spell }
+import ./drift { Drift }
+import ./ear
+import ./score { Score }
+
+const margin = 8
+
+pub fn text(night: Drift) -> Text {
+  parts = night.score
+  written = parts.birth
+  wait_ms = parts.played_ms(:ochre, 0) - parts.played_ms(:indigo, 0)
+  """
+    {written.title}
+    {written.name.label} = {spell(written.name.marks)}
+
+    {rounds_of(parts, :indigo)}
+    {rounds_of(parts, :ochre)}
+    {"the bend".pad_end(margin)}  {spell(parts.name)}
+
+    The drums are {written.span} m apart, with a pulse of {written.pulse} ms. Ochre begins {wait_ms} ms after indigo.
+    The drift takes {clock(night.length_ms)}. {when_heard(night)}
+    """
+}
+
+// One line for each phrase in a drummer's line, showing a round that has it.
+fn rounds_of(parts: Score, drummer: Drummer) -> Text {
+  var lines = List<Text>(), round = 0
+  for repeat in parts.birth.line(drummer) {
+    heading = if round == 0 { drummer.name } else { "" }
+    marks = parts.part(drummer)[round * parts.round_size..(round + 1) * parts.round_size]
+    lines.push("{heading.pad_end(margin)}  {spell(marks)}  {repeat.phrase.label} x{repeat.times}")
+    round += repeat.times
+  }
+
+  lines.join("\n")
+}
+
+fn when_heard(night: Drift) -> Text {
+  starts = ear.sayings(night.score.birth, night.arrivals)
+  first = starts.first() else panic("the parts always lock at the bend")
+  end = starts[starts.size - 1] + night.score.name.size * night.score.birth.pulse
+  "The name is heard {starts.size} times, from {clock(first)} to {clock(end)}."
+}
+
+pub fn clock(time_ms: Int) -> Text {
+  seconds = time_ms / 1000
+  "{seconds / 60}:{(seconds % 60).zero_pad(2)}"
+}
+
+expect clock(61_999) == "1:01"
