@@ -6,17 +6,29 @@ import ./drift { Drift }
 import ./notation
 import ./report
 import ./score
+import ./sound
 
 // Hides a child's name between two distant drums, and prints what each drummer plays.
 data Options {
   birth: cli.File,  // the birth announcement
+  wav: cli.File?,   // save the sound of the drift
 }
 
 Options is cli.Cli { birth as "BIRTH" }
 
+type SameFile {}
+
 fn run(options: Options) {
+  if options.wav is some(file) and io.is_same_file(file.path(), options.birth.path()) {
+    fail SameFile {}
+  }
+
   written = notation.parse(io.read_text(options.birth.path()))
   night = Drift(score.compose(written))
+  if options.wav is some(file) {
+    io.save_with(file.path(), fill: add => sound.record(night, add))
+  }
+
   Console.print(report.text(night))
 }
 
@@ -42,6 +54,7 @@ fn main() -> u8 {
         complain(1, place + mistake.message)
       }
       score.Refusal(refusal) => complain(1, explain(refusal))
+      SameFile(_) => complain(2, "the birth and each output need a file of their own")
       io.Error(reason) => complain(2, "{reason}")
     }
   }

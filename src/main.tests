@@ -51,3 +51,12 @@ test "a mistake in the birth exits with 1, and a missing file with 2" with scena
       == CommandResult { exit_code: 2, stderr: "drums: \"x\": no such file or folder\n" }
   })
 }
+
+test "the birth is never overwritten" with scenarios {
+  with_tool(() => {
+    message = "drums: the birth and each output need a file of their own\n"
+    expect run_command("rains.birth --wav ./rains.birth")
+      == CommandResult { exit_code: 2, stderr: message }
+    expect scenarios.read_file_bytes("rains.birth") == copy rains
+  })
+}
