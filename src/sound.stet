@@ -1,6 +1,7 @@
 // Mixes what the boat hears. A stroke is treated by its drum and by where the boat is, and never by
 // whether it's part of the name.
 import math { pi, tau }
+import ./ambience { Ambience }
 import ./birth { Drummer, Stroke }
 import ./drift { Arrival, Drift }
 import ./river { mid_bend }
@@ -15,7 +16,8 @@ const silence = Frame { left: 0.0, right: 0.0 }
 // Passes the bytes of the WAV file to `add`, in order.
 pub fn record<E>(night: Drift, add: fn([u8]) fails E) {
   add(wav.header(night.length_ms * samples_per_ms))
-  mix(night, frames => add(wav.encode(frames)))
+  var air = Ambience(night.length_ms)
+  mix(night, frames => add(wav.encode(frames.map(frame => air.surround(frame)))))
 }
 
 // Passes the drums' sound to `add`, a block at a time.
