@@ -2,6 +2,7 @@
 import cli
 import io
 import system
+import ./cloth
 import ./drift { Drift }
 import ./notation
 import ./report
@@ -12,19 +13,27 @@ import ./sound
 data Options {
   birth: cli.File,  // the birth announcement
   wav: cli.File?,   // save the sound of the drift
+  svg: cli.File?,   // save the score, as a length of cloth
 }
 
 Options is cli.Cli { birth as "BIRTH" }
 
 type SameFile {}
 
-fn run(options: Options) {
-  if options.wav is some(file) and io.is_same_file(file.path(), options.birth.path()) {
+// Refuses to save over the birth, or to save both outputs in one file.
+fn check_apart(first: cli.File?, second: cli.File?) {
+  if first is some(one) and second is some(other) and io.is_same_file(one.path(), other.path()) {
     fail SameFile {}
   }
+}
 
+fn run(options: Options) {
+  check_apart(options.birth, options.wav)
+  check_apart(options.birth, options.svg)
   written = notation.parse(io.read_text(options.birth.path()))
   night = Drift(score.compose(written))
+  if options.svg is some(file) { io.save(file.path(), cloth.svg(night)) }
+  check_apart(options.svg, options.wav)  // This can only tell once the file exists.
   if options.wav is some(file) {
     io.save_with(file.path(), fill: add => sound.record(night, add))
   }

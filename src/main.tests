@@ -55,8 +55,16 @@ test "a mistake in the birth exits with 1, and a missing file with 2" with scena
 test "the birth is never overwritten" with scenarios {
   with_tool(() => {
     message = "drums: the birth and each output need a file of their own\n"
-    expect run_command("rains.birth --wav ./rains.birth")
+    expect run_command("rains.birth {each("--wav", "--svg")} ./rains.birth")
       == CommandResult { exit_code: 2, stderr: message }
     expect scenarios.read_file_bytes("rains.birth") == copy rains
+  })
+}
+
+test "saves the cloth, and won't put the sound in the same file" with scenarios {
+  with_tool(() => {
+    expect run_command("rains.birth --svg out") == CommandResult { stdout: rains_report }
+    expect run_command("rains.birth --svg new --wav new").exit_code == 2
+    expect scenarios.read_file("out") is some(picture) and picture.ends_with("</svg>\n")
   })
 }

@@ -1,0 +1,75 @@
+// The score, as a length of wax print. Each drummer has one plate, with a mark for each arrival.
+import markup
+import ./birth { Drummer, Stroke }
+import ./drift { Arrival, Drift }
+import ./layout { Layout, width }
+import ./motif { Fish, cotton, number }
+
+pub table dye(drummer: Drummer) -> Str {
+  :indigo => "#1b3494"
+  :ochre  => "#e59a0c"
+}
+
+pub fn svg(night: Drift) -> Text {
+  page = Layout(night)
+  fine = motif.fineness(page.pulse_width)
+  size = "{number(width)} {number(page.height())}"
+  picture: Html = """
+    <svg xmlns='http://www.w3.org/2000/svg' viewBox='0 0 {size}' stroke-linejoin='round'>
+    <title>{night.score.birth.title}</title>
+    <defs>
+    {shapes(night, page)}</defs>
+    <rect width='100%' height='100%' fill='#8f2a22'/>
+    <g fill='{cotton}' stroke='{cotton}' stroke-width='{number(10.0 * fine)}'><use href='#indigo'/><use href='#ochre'/></g>
+    {plate(night, page, :indigo)}
+    {plate(night, page, :ochre)}
+    </svg>
+
+    """
+  picture.xml()
+}
+
+fn shapes(night: Drift, page: Layout) -> List<Html> {
+  var all = List<Html>()
+  for drummer in Drummer.all {
+    for stroke in Stroke.all {
+      all.push(
+        "<g id='leaf-{Int(drummer)}-{Int(stroke)}'>{motif.leaf(drummer, stroke, page.pulse_width)}</g>\n"
+      )
+    }
+  }
+
+  fish = Fish { name: night.score.name, pulse_width: page.pulse_width }
+  for pulse, mark in fish.name {
+    if mark is some(stroke) {
+      all.push("<g id='name-{pulse}'>{fish.slice(pulse, stroke)}</g>\n")
+    }
+  }
+
+  all
+}
+
+// Where the plates overlap, one dye shows through the other, so that no mark hides another.
+fn plate(night: Drift, page: Layout, drummer: Drummer) -> Html {
+  own = night.arrivals.filter(arrival => arrival.drummer == drummer)
+  marks = own.map(arrival => mark(night, page, arrival))
+  line_width = number(2.0 * motif.fineness(page.pulse_width))
+  """
+    <g fill='{dye(drummer)}' stroke='#2a1a2e' stroke-width='{line_width}' opacity='0.9' style='mix-blend-mode: multiply'><g id='{drummer.name}'>
+    {marks}</g></g>
+    """
+}
+
+fn mark(night: Drift, page: Layout, arrival: Arrival) -> Html {
+  Arrival { drummer, stroke, heard_ms, .. } = arrival
+  at = page.point(heard_ms)
+  (x, y) = (number(at.x), number(at.y))
+  seconds = "{heard_ms / 1000}.{(heard_ms % 1000).zero_pad(3)}"
+  caption: Html = "<title>{drummer.name} {stroke.name} at {seconds} s</title>"
+  in_round = arrival.pulse % night.score.round_size
+  if in_round < night.score.name.size {
+    "<use href='#name-{in_round}' x='{x}' y='{y}'>{caption}</use>\n"
+  } else {
+    "<use href='#leaf-{Int(drummer)}-{Int(stroke)}' x='{x}' y='{y}'>{caption}</use>\n"
+  }
+}
