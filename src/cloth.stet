@@ -2,6 +2,8 @@
 import markup
 import ./birth { Drummer, Stroke }
 import ./drift { Arrival, Drift }
+import ./ear
+import ./ground { Ground }
 import ./layout { Layout, width }
 import ./motif { Fish, cotton, number }
 
@@ -12,21 +14,32 @@ pub table dye(drummer: Drummer) -> Str {
 
 pub fn svg(night: Drift) -> Text {
   page = Layout(night)
+  name = night.score.birth.name
+  colours = Ground.for_name(name)
   fine = motif.fineness(page.pulse_width)
   size = "{number(width)} {number(page.height())}"
   picture: Html = """
     <svg xmlns='http://www.w3.org/2000/svg' viewBox='0 0 {size}' stroke-linejoin='round'>
     <title>{night.score.birth.title}</title>
     <defs>
+    {colours.patterns()}
     {shapes(night, page)}</defs>
-    <rect width='100%' height='100%' fill='#8f2a22'/>
+    {colours.field(page, bend_y(night, page))}
+    {ground.edges(page)}
     <g fill='{cotton}' stroke='{cotton}' stroke-width='{number(10.0 * fine)}'><use href='#indigo'/><use href='#ochre'/></g>
     {plate(night, page, :indigo)}
     {plate(night, page, :ochre)}
+    {colours.finish(page, ground.seed_of(name))}
     </svg>
 
     """
   picture.xml()
+}
+
+// The middle of the rows in which the name is heard.
+fn bend_y(night: Drift, page: Layout) -> F64 {
+  (first_ms, last_ms) = ear.first_and_last(ear.sayings(night.score.birth, night.arrivals))
+  (page.point(first_ms).y + page.point(last_ms).y) / 2.0
 }
 
 fn shapes(night: Drift, page: Layout) -> List<Html> {

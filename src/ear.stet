@@ -25,6 +25,11 @@ pub fn sayings(written: Birth, arrivals: [Arrival]) -> List<Int> {
   starts
 }
 
+pub fn first_and_last(starts: [Int]) -> (Int, Int) {
+  if starts.is_empty() { panic("the parts always lock at the bend") }
+  (starts[0], starts[starts.size - 1])
+}
+
 fn says(heard: [Arrival], name: [Syllable]) -> Bool {
   (every at, syllable in name { heard[at].stroke == syllable.stroke })
     and every at in 1..name.size {

@@ -38,8 +38,8 @@ fn rounds_of(parts: Score, drummer: Drummer) -> Text {
 
 fn when_heard(night: Drift) -> Text {
   starts = ear.sayings(night.score.birth, night.arrivals)
-  first = starts.first() else panic("the parts always lock at the bend")
-  end = starts[starts.size - 1] + night.score.name.size * night.score.birth.pulse
+  (first, last) = ear.first_and_last(starts)
+  end = last + night.score.name.size * night.score.birth.pulse
   "The name is heard {starts.size} times, from {clock(first)} to {clock(end)}."
 }
 
