@@ -5,12 +5,8 @@ import ./drift { Arrival, Drift }
 import ./ear
 import ./ground { Ground }
 import ./layout { Layout, width }
-import ./motif { Fish, cotton, number }
-
-pub table dye(drummer: Drummer) -> Str {
-  :indigo => "#1b3494"
-  :ochre  => "#e59a0c"
-}
+import ./lettering
+import ./motif { Fish, cotton, dye, number }
 
 pub fn svg(night: Drift) -> Text {
   page = Layout(night)
@@ -26,6 +22,7 @@ pub fn svg(night: Drift) -> Text {
     {shapes(night, page)}</defs>
     {colours.field(page, bend_y(night, page))}
     {ground.edges(page)}
+    {lettering.print(night, page, colours)}
     <g fill='{cotton}' stroke='{cotton}' stroke-width='{number(10.0 * fine)}'><use href='#indigo'/><use href='#ochre'/></g>
     {plate(night, page, :indigo)}
     {plate(night, page, :ochre)}

@@ -72,3 +72,10 @@ test "a title can't break the picture" {
   expect svg(night).contains("<title>&lt;b&gt; &amp; ")
   expect not svg(night).contains("<b>") and not svg(night).contains("<Ni>")
 }
+
+test "the cloth bears its title, the child's name and the time of each row" {
+  picture = svg(Drift(samples.rains()))
+  for words in ["A daughter, born in the first rains", "Nimowei Yaumoni", "0:01", "0:46", "1:31"] {
+    expect picture.contains(">{words}</text>")
+  }
+}

@@ -9,6 +9,11 @@ import ./birth { Drummer, Mark, Stroke }
 
 pub const cotton = "#f7ecd2"
 
+pub table dye(drummer: Drummer) -> Str {
+  :indigo => "#1b3494"
+  :ochre  => "#e59a0c"
+}
+
 const fish_half_height = 58.0
 const nose_pulses = 2.0  // How far the fish reaches ahead of the name's first stroke.
 const body_pulses = 1.0  // How far its body reaches past the last one.

@@ -1,0 +1,120 @@
+// The words on the cloth: the title at its head, the selvedges, and the name, map and key at its
+// foot.
+import markup
+import ./birth { Drummer, Stroke }
+import ./drift { Drift }
+import ./ground { Ground, selvedge }
+import ./layout { Layout, Point, width }
+import ./motif { cotton, dye, number }
+import ./report
+import ./river { Place, mid_bend }
+
+const panel_width = 1100.0
+const map_span = 760.0  // Between the drums on the map.
+
+pub fn print(night: Drift, page: Layout, colours: Ground) -> Html {
+  """
+    <g font-family='Georgia, serif' text-anchor='middle' fill='{colours.deep}'>
+    {selvedges(night, page)}
+    <g transform='translate({width / 2.0} 56)'>{head(night, colours)}</g>
+    <g transform='translate({width / 2.0} {page.foot_y() + 30.0})'>{foot(night, colours)}</g>
+    </g>
+    """
+}
+
+// The left one has the time at which the middle of each row is heard.
+fn selvedges(night: Drift, page: Layout) -> List<Html> {
+  var words = List<Html>()
+  for row in 0..page.rows {
+    time_ms = page.start_ms + row * page.row_ms + page.row_ms / 2
+    y = layout.row_y(row)
+    if 0 <= time_ms <= night.length_ms {
+      words.push(
+        "<text transform='translate(23 {y}) rotate(-90)' font-size='18'>{report.clock(time_ms)}</text>\n"
+      )
+    }
+
+    if row % 6 == 2 {
+      words.push(
+        "<text transform='translate({width - selvedge + 11.0} {y}) rotate(90)' font-size='16' letter-spacing='5'>TRUE RIVER WAX · EVERY STROKE AS HEARD</text>\n"
+      )
+    }
+  }
+
+  words
+}
+
+fn head(night: Drift, colours: Ground) -> Html {
+  """
+    {panel(colours, 200.0)}
+    {line(night.score.birth.title, 104.0, 52.0)}
+    {line("drummed from two villages, {night.score.birth.span} metres apart", 150.0, 24.0)}
+    """
+}
+
+fn foot(night: Drift, colours: Ground) -> Html {
+  name = night.score.birth.name
+  """
+    {panel(colours, layout.foot_height - 86.0)}
+    {line(name.label, 92.0, 56.0)}
+    <g transform='translate(0 276)'>{map(night, colours)}</g>
+    <g transform='translate(0 474)'>{key(colours)}</g>
+    """
+}
+
+fn panel(colours: Ground, height: F64) -> Html {
+  left = -panel_width / 2.0
+  """
+    <rect x='{left}' width='{panel_width}' height='{height}' rx='60' fill='{cotton}' stroke='{colours.deep}' stroke-width='12'/>
+    <rect x='{left + 20.0}' y='20' width='{panel_width - 40.0}' height='{height - 40.0}' rx='42' fill='none' stroke='{colours.base}' stroke-width='7' stroke-linecap='round' stroke-dasharray='0 15'/>
+    """
+}
+
+// A line of text, which is made smaller if it's too long for its panel.
+fn line(words: Str, y: F64, size: F64) -> Html {
+  fitted = min(size, (panel_width - 120.0) / (0.62 * F64(words.char_count())))
+  "<text y='{y}' font-size='{number(fitted)}' font-style='italic'>{words}</text>"
+}
+
+fn map(night: Drift, colours: Ground) -> Html {
+  water = night.score.water()
+  course = List
+    .filled_by(101, step => {
+      at = on_map(night, water.boat(F64(step) / 100.0))
+      "{number(at.x)},{number(at.y)}"
+    })
+    .join(" ")
+
+  bend = on_map(night, water.boat(mid_bend))
+  villages = Drummer.all.map(drummer => village(drummer, on_map(night, water.drum(drummer))))
+  """
+    <g fill='none' stroke-linecap='round'>
+    <polyline points='{course}' stroke='{colours.base}' stroke-width='26'/>
+    <polyline points='{course}' stroke='{cotton}' stroke-width='5' stroke-dasharray='0 13'/>
+    </g>
+    <circle cx='{number(bend.x)}' r='44' fill='none' stroke='{colours.deep}' stroke-width='5'/>
+    <text x='{number(bend.x - 56.0)}' y='7' font-size='22' text-anchor='end'>the bend, where the name is heard</text>
+    {villages}
+    """
+}
+
+// The map is squeezed from top to bottom to fit the panel.
+fn on_map(night: Drift, place: Place) -> Point {
+  scale = map_span / F64(night.score.birth.span)
+  Point { x: place.x * scale, y: -0.85 * place.y * scale }
+}
+
+fn village(drummer: Drummer, at: Point) -> Html {
+  """
+    <g transform='translate({number(at.x)})'><path d='M-22-26H22L8 0 22 26H-22L-8 0Z' fill='{dye(drummer)}'/><text y='52' font-size='22'>{drummer.name}</text></g>
+    """
+}
+
+fn key(colours: Ground) -> List<Html> {
+  Stroke.all.map(stroke => {
+    entry: Html = """
+      <g transform='translate({170 * Int(stroke) - 290})'><circle r='19' fill='{colours.deep}'/>{motif.sign(stroke, 0.0, 0.0, 1.0)}<text x='28' y='7' font-size='22' text-anchor='start'>{stroke.name}</text></g>
+      """
+    entry
+  })
+}
