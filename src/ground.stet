@@ -1,10 +1,10 @@
 // The cloth under and around the marks: waves, a moon on the bend, borders and crackle. It keeps
 // clear of indigo and ochre, so that all of those dyes in the rows is strokes.
 import markup
-import math { tau }
+import math { pi }
 import random
 import ./birth { Phrase }
-import ./layout { Layout, width }
+import ./layout { Layout, Point, width }
 import ./motif { cotton, number }
 
 pub const selvedge = 34.0
@@ -85,20 +85,33 @@ pub fn edges(page: Layout) -> Html {
 // What goes over everything: the veins where dye crept into cracked wax, and the cotton's weave.
 pub fn Ground.finish(self, page: Layout, seed: u64) -> Html {
   var rng = random.new(seed), veins = ""
-  for _ in 0..14 * (page.rows + 6) {
-    veins.add("M{number(rng.float() * width)} {number(rng.float() * page.height())}l")
-    var heading = rng.float() * tau
-    for _ in 0..rng.between(4, 14) {
-      heading += 1.3 * (rng.float() - 0.5)
-      length = 6.0 + 18.0 * rng.float()
-      veins.add(" {number(length * heading.cos())} {number(length * heading.sin())}")
-    }
+  for _ in 0..7 * (page.rows + 6) {
+    start = Point { x: rng.float() * width, y: rng.float() * page.height() }
+    heading = 0.5 * pi + 0.7 * (rng.float() - 0.5)
+    veins.add(crack(edit rng, start, heading, 14))
   }
 
   """
     <g pointer-events='none'>
-    <path d='{veins}' fill='none' stroke='{@deep}' stroke-width='.9' opacity='.38'/>
+    <path d='{veins}' fill='none' stroke='{@deep}' stroke-width='.9' opacity='.3'/>
     <rect width='{width}' height='{page.height()}' fill='url(#weave)'/>
     </g>
     """
+}
+
+// Wax cracks along the length of the cloth, in jagged lines that throw off shorter ones.
+fn crack(edit rng: random.Rng, start: Point, heading: F64, steps: Int) -> Text {
+  var line = "M{number(start.x)} {number(start.y)}", branches = "", at = start
+  for step in 0..steps {
+    angle = heading + 1.1 * (rng.float() - 0.5)
+    length = 5.0 + 14.0 * rng.float()
+    at = Point { x: at.x + length * angle.cos(), y: at.y + length * angle.sin() }
+    line.add(" {number(at.x)} {number(at.y)}")
+    if rng.chance(0.25) {
+      turn = if rng.chance(0.5) { 0.7 } else { -0.7 }
+      branches.add(crack(edit rng, at, heading + turn, (steps - step) / 2))
+    }
+  }
+
+  line + branches
 }
