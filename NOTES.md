@@ -15,3 +15,16 @@
 5. Every stroke on the cloth is one that I hear, and every stroke that I hear is on the cloth.
 6. The two dyes are in register at the bend, and nowhere else.
 7. Each drummer plays all the praise that I wrote, in my order.
+
+## Other rules
+- A night has 24 rounds, or as many as the longer line of praise. A line that runs out starts again.
+- The bend takes a quarter of the drift, however long the night is.
+- A round is filled out with rests to fit the longest praise, and to outlast the greatest slip.
+- The drummers take turns with the name's strokes. If that gives it away, up to 200 even deals are
+  tried before the birth is refused.
+- A stroke rings if its drummer rests on both sides of it, and is damped otherwise.
+- The farther drummer plays harder all night, so that both are equally loud at the bend.
+- The name counts as heard when each gap in it is right to 30 ms, with half a pulse clear on each side.
+- A birth that would be drummed for over six hours is refused, since a WAV file holds little more.
+- The name's label chooses the cloth's ground colour and crackle. A birth always gives the same files.
+- An output replaces a file that's there, but never the birth or the other output.
