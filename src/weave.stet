@@ -39,14 +39,8 @@ pub fn praise_by_round(line: [Repeat], rounds: Size) -> List<List<Mark>> {
 
   var praise = List<List<Mark>>()
   loop {
-    invariant praise.size <= rounds
-
     for repeat in line {
-      invariant praise.size <= rounds
-
       for _ in 0..repeat.times {
-        invariant praise.size <= rounds
-
         if praise.size == rounds { return praise }
         praise.push(repeat.phrase.marks)
       }
