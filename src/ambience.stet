@@ -1,6 +1,5 @@
 // The night around the drums: water, crickets, and a soft reverberation from the banks. None of it
 // has an edge that could be taken for a stroke, and none of it knows where the bend is.
-import arrays
 import math { tau }
 import random
 import ./timbre { sample_rate, samples_per_ms }
@@ -63,7 +62,9 @@ fn cricket(own_time: F64, time: F64) -> F64 {
 // Four delays that feed each other, so that an echo is soon spread too thin to pick out.
 fn Ambience.reverberate(edit self, sound: F64) -> Frame {
   @muffled += 0.08 * (sound - @muffled)
-  returning = arrays.map([0, 1, 2, 3], line => @echoes[line][@done % echo_samples[line]])
+  var returning = [0.0; 4]
+  for line, size in echo_samples { returning[line] = @echoes[line][@done % size] }
+
   half_total = returning.sum() / 2.0
   for line, echo in returning {
     @echoes[line][@done % echo_samples[line]] = 0.045 * @muffled + 0.8 * (echo - half_total)
