@@ -57,7 +57,8 @@ its name can't be hidden, and 2 for a wrong option or a file that can't be read 
 Each drummer plays rounds of one length: half of the name's strokes, and then a praise phrase. The
 drummer nearer the bend starts late, by the difference in travel time. At the bend the river turns
 across the valley, along a curve where that difference holds still, so the lock lasts for several
-rounds. Nothing is added there. The mixer isn't even told which strokes are the name's.
+rounds. Nothing is added there. All night, a stroke with a rest on each side is left to ring, as
+the name's always are, and the others are damped. Only at the bend do the rings fall into order.
 
 ## What's proved, and what's tested
 
