@@ -3,10 +3,9 @@ import cli
 import io
 import system
 import ./cloth
-import ./drift { Drift }
+import ./composer
 import ./notation
 import ./report
-import ./score
 import ./sound
 
 // Hides a child's name between two distant drums, and prints what each drummer plays.
@@ -31,7 +30,7 @@ fn run(options: Options) {
   check_apart(options.birth, options.wav)
   check_apart(options.birth, options.svg)
   written = notation.parse(io.read_text(options.birth.path()))
-  night = Drift(score.compose(written))
+  night = composer.compose(written)
   if options.svg is some(file) { io.save(file.path(), cloth.svg(night)) }
   check_apart(options.svg, options.wav)  // This can only tell once the file exists.
   if options.wav is some(file) {
@@ -41,7 +40,7 @@ fn run(options: Options) {
   Console.print(report.text(night))
 }
 
-fn explain(refusal: score.Refusal) -> Text {
+fn explain(refusal: composer.Refusal) -> Text {
   match refusal {
     :name_in_praise(label) =>
       "the praise '{label}' has the whole name in it, which no drummer may play"
@@ -62,7 +61,7 @@ fn main() -> u8 {
         place = if mistake.line is some(line) { "line {line}: " } else { "" }
         complain(1, place + mistake.message)
       }
-      score.Refusal(refusal) => complain(1, explain(refusal))
+      composer.Refusal(refusal) => complain(1, explain(refusal))
       SameFile(_) => complain(2, "the birth and each output need a file of their own")
       io.Error(reason) => complain(2, "{reason}")
     }

@@ -1,11 +1,12 @@
 // Births for the tests to share.
 import ./birth { Birth, Mark, Phrase, Pulse, Repeat, Span, Stroke }
+import ./composer
 import ./notation
 import ./score { Score }
 
 const rains_text: [u8] = embed "../births/rains.birth"
 
-pub fn composed(text: Str) -> Score { score.compose(notation.parse(text)) }
+pub fn composed(text: Str) -> Score { composer.compose(notation.parse(text)).score }
 
 pub fn rains() -> Score {
   composed(rains_text.utf8() else panic("the example is text"))
@@ -49,5 +50,6 @@ pub fn AnyBirth.composed(self) -> Score? {
     span: @span,
   }
 
-  score.compose(written) catch _ { return none }
+  night = composer.compose(written) catch _ { return none }
+  night.score
 }

@@ -1,4 +1,4 @@
-// Composes the two parts for a birth, and says when each drummer begins.
+// Arranges the two parts for a birth, and says when each drummer begins.
 import random
 import ./birth { Birth, Drummer, Mark }
 import ./river { River, mid_bend }
@@ -7,9 +7,6 @@ import ./weave
 
 const fewest_rounds = 24  // The bend is a quarter of the drift, so it holds about six of these.
 const longest_ms = 6 * 60 * 60 * 1000  // A WAV file can't hold much more.
-const deals_to_try = 200
-
-pub type Refusal = name_in_praise(Text) | cannot_hide | too_long
 
 pub type Score {
   pub readonly birth: Birth,
@@ -19,45 +16,35 @@ pub type Score {
   pub readonly ochre: List<Mark>,
 }
   claim @round_size > 0 and @indigo.size == @ochre.size
-
-pub fn compose(birth: Birth) -> Score {
-  claim if succeeds { result.birth == birth and result.keeps_secret() }
+  claim is_spoken(@birth.name.marks, @name)
+  claim @name.size < @round_size
+  claim @indigo.size >= 24 * @round_size
 
   // In every round, the two parts together are exactly the name, with no stroke played twice.
-  claim if succeeds {
-    every pulse in 0..result.indigo.size {
-      if pulse % result.round_size < result.name.size {
-        interlock(result.indigo[pulse], result.ochre[pulse], result.name[pulse % result.round_size])
-      }
+  claim every pulse in 0..@indigo.size {
+    if pulse % @round_size < @name.size {
+      interlock(@indigo[pulse], @ochre[pulse], @name[pulse % @round_size])
     }
   }
 
-  claim if succeeds { is_spoken(birth.name.marks, result.name) }
-  claim if succeeds { result.name.size < result.round_size }
-  claim if succeeds { result.indigo.size >= 24 * result.round_size }
-
-  for repeat in birth.indigo + birth.ochre {
-    if secret.has_whole_name(repeat.phrase.marks, birth.name.marks) {
-      fail Refusal.name_in_praise(repeat.phrase.label)
-    }
-  }
+// Returns the parts for one deal of the name, which may give it away. Each attempt has its own
+// deal.
+pub fn arrange(birth: Birth, attempt: Int) -> Score {
+  require not is_too_long(birth)
+  claim result.birth == birth
 
   name = weave.spoken(birth.name.marks)
   round_size = round_size_for(birth, name.size)
-  rounds = max(fewest_rounds, max(rounds_in(birth.indigo), rounds_in(birth.ochre)))
-  if rounds > longest_ms / birth.pulse / round_size { fail Refusal.too_long }
+  rounds = rounds_for(birth)
+  dealt = weave.deal(copy name, players(birth.name.marks, attempt))
+  indigo = weave.part(:indigo, dealt, weave.praise_by_round(birth.indigo, rounds), round_size)
+  ochre = weave.part(:ochre, dealt, weave.praise_by_round(birth.ochre, rounds), round_size)
+  Score { birth, name, round_size, indigo, ochre }
+}
 
-  indigo_praise = weave.praise_by_round(birth.indigo, rounds)
-  ochre_praise = weave.praise_by_round(birth.ochre, rounds)
-  for attempt in 0..deals_to_try {
-    dealt = weave.deal(copy name, players(birth.name.marks, attempt))
-    indigo = weave.part(:indigo, dealt, indigo_praise, round_size)
-    ochre = weave.part(:ochre, dealt, ochre_praise, round_size)
-    score = Score { birth, name, round_size, indigo, ochre }
-    if score.keeps_secret() { return score }
-  }
-
-  fail Refusal.cannot_hide
+pub fn is_too_long(birth: Birth) -> Bool {
+  round_size = round_size_for(birth, weave.spoken(birth.name.marks).size)
+  rounds_for(birth) > longest_ms / birth.pulse / round_size
 }
 
 spec fn interlock(indigo: Mark, ochre: Mark, heard: Mark) -> Bool {
@@ -69,6 +56,10 @@ spec fn is_spoken(written: [Mark], spoken: [Mark]) -> Bool {
   spoken.size == 2 * written.size - 1
     and (every at, mark in written { spoken[2 * at] == mark })
     and (every at in 1..written.size { spoken[2 * at - 1] is none })
+}
+
+fn rounds_for(birth: Birth) -> Int {
+  max(fewest_rounds, max(rounds_in(birth.indigo), rounds_in(birth.ochre)))
 }
 
 fn rounds_in(line: [birth.Repeat]) -> Int { line.sum(repeat => Int(repeat.times)) }

@@ -1,4 +1,5 @@
 import ./birth { Stroke, spell }
+import ./composer { compose }
 import ./notation
 import ./samples { AnyBirth, composed }
 
@@ -67,17 +68,6 @@ fn can_hide(written: Birth, deal: Str) -> Bool {
 test "a name of four strokes is refused only if no even deal hides it" {
   name = List.filled_by(4, _ => each(Stroke.all).symbol).join("")
   written = notation.parse("name Ni = {name}\npraise p = HH.L\nindigo p\nochre p")
-  is_composed = (compose(written).round_size == 15) catch _ { false }
+  is_composed = (compose(written).score.round_size == 15) catch _ { false }
   expect is_composed == even_deals.any(deal => can_hide(written, deal))
-}
-
-test "a birth that can't keep its secret is refused" {
-  expect with_name("HL/", "LH.L/") fails Refusal.name_in_praise("p")
-  expect with_name("HH", ".") fails Refusal.cannot_hide
-}
-
-test "a birth that wouldn't fit in a WAV file is refused" {
-  expect composed(
-    "name Ni = HL/H\npraise p = L\nindigo p\nochre p x4294967295"
-  ) fails Refusal.too_long
 }
