@@ -72,6 +72,7 @@ the name's always are, and the others are damped. Only at the bend do the rings 
 - Neither part has the name's strokes one after another, in any rhythm.
 - The parts don't make the name when they're slipped by any other whole number of pulses that the
   river allows.
+- The moving boat hears the name only at the bend.
 
 **Only tested:**
 - On generated births: the boat hears the name at least five times, and only around the bend. One

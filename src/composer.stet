@@ -1,6 +1,7 @@
 // Tries deals of the name until one keeps the rules, and refuses the birth if none does.
 import ./birth { Birth }
 import ./drift { Drift }
+import ./ear
 import ./score
 import ./secret
 
@@ -10,6 +11,7 @@ pub type Refusal = name_in_praise(Text) | cannot_hide | too_long
 
 pub fn compose(birth: Birth) -> Drift {
   claim if succeeds { result.score.birth == birth and result.score.keeps_secret() }
+  claim if succeeds { ear.hears_name_only_at_bend(result) }
 
   for repeat in birth.indigo + birth.ochre {
     if secret.has_whole_name(repeat.phrase.marks, birth.name.marks) {
@@ -21,7 +23,12 @@ pub fn compose(birth: Birth) -> Drift {
 
   for attempt in 0..deals_to_try {
     parts = score.arrange(birth, attempt)
-    if parts.keeps_secret() { return Drift(parts) }
+    if not parts.keeps_secret() { continue }
+
+    // That took the boat to be still. A moving one stretches one drum's gaps and squeezes the
+    // other's, which can make the name out of strokes that no slip would.
+    night = Drift(parts)
+    if ear.hears_name_only_at_bend(night) { return night }
   }
 
   fail Refusal.cannot_hide

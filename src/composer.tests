@@ -1,3 +1,4 @@
+import ./notation
 import ./samples { composed }
 
 test "a birth that can't keep its secret is refused" {
@@ -11,4 +12,59 @@ test "a birth that wouldn't fit in a WAV file is refused" {
   expect composed(
     "name Ni = HL/H\npraise p = L\nindigo p\nochre p x4294967295"
   ) fails Refusal.too_long
+}
+
+// In each of these births, the first deal makes the name at no whole-pulse slip. But the boat's
+// speed stretches or squeezes a long gap in the praise until it fits.
+const far_upstream = """
+  name Ni = H.....L/
+  river 1500
+  praise a = H............/
+  praise b = L
+  indigo a
+  ochre b
+  """
+
+// This one is within the middle third of the drift, where the drums are still out of step.
+const just_upstream = """
+  pulse 100
+  river 1500
+  name Ni = H......L/
+  praise a = .H................/
+  praise b = ................L
+  indigo b
+  ochre a
+  """
+
+const downstream = """
+  pulse 100
+  river 939
+  name Ni = H..........L..../
+  praise a = ........H................................/
+  praise b = .....................L
+  indigo b
+  ochre a
+  """
+
+// When the name would be heard with the first deal, in hundredths of the drift.
+fn heard_with_first_deal(text: Str) -> List<Int> {
+  night = Drift(score.arrange(notation.parse(text), 0))
+  ear.sayings(night.score.birth, night.arrivals).map(start_ms => 100 * start_ms / night.length_ms)
+}
+
+test "a deal is passed over if the moving boat would hear the name in the praise" {
+  expect heard_with_first_deal(far_upstream) == [15, 37, 41, 45, 49, 53, 57, 61]
+
+  night = compose(notation.parse(far_upstream))
+  seconds = ear.sayings(night.score.birth, night.arrivals).map(start_ms => start_ms / 1000)
+  expect seconds == [47, 52, 57, 62, 67, 72, 77]
+}
+
+test "a birth is refused if no deal keeps the name from the moving boat" {
+  expect heard_with_first_deal(just_upstream) == [35, 37, 41, 45, 49, 53, 57, 61]
+  expect heard_with_first_deal(downstream) == [37, 41, 45, 49, 53, 57, 61, 84]
+
+  written = notation.parse(each(just_upstream, downstream))
+  expect score.arrange(written, 0).keeps_secret()
+  expect compose(written) fails Refusal.cannot_hide
 }

@@ -1,5 +1,4 @@
 import ./birth { Drummer }
-import ./drift { Drift }
 import ./notation
 import ./samples { AnyBirth }
 
