@@ -61,8 +61,9 @@ fn misregister(night: Drift) -> List<F64> {
 test "the fish is whole at the bend, and broken away from it" (any_birth: AnyBirth) {
   apart = misregister(Drift(any_birth.composed() else return))
   for round, pulses in apart {
-    if 10 <= round <= 14 { expect pulses < 0.2 }
-    if round <= 6 or round >= 18 { expect pulses > 0.4 }
+    of_24 = 24.0 * F64(round) / F64(apart.size)
+    if 10.0 <= of_24 <= 14.0 { expect pulses < 0.2 }
+    if of_24 <= 6.0 or of_24 >= 18.0 { expect pulses > 0.4 }
   }
 }
 

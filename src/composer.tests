@@ -1,5 +1,5 @@
 import ./notation
-import ./samples { composed }
+import ./samples { AnyBirth, composed }
 
 test "a birth that can't keep its secret is refused" {
   expect composed(
@@ -67,4 +67,12 @@ test "a birth is refused if no deal keeps the name from the moving boat" {
   written = notation.parse(each(just_upstream, downstream))
   expect score.arrange(written, 0).keeps_secret()
   expect compose(written) fails Refusal.cannot_hide
+}
+
+// The tests on generated births pass over one that's refused, so a check that refused too much
+// would only make them quieter.
+test "a long name is accepted, whatever its praise and its river" (any_birth: AnyBirth) {
+  name = notation.parse("name Ni = HL/\\LH.\\/HHL/L\npraise p = .\nindigo p\nochre p").name
+  written = Birth { ..any_birth.written(), name }
+  expect compose(written).score.birth == written
 }

@@ -27,6 +27,45 @@ test "the name is said over and over at the bend, and nowhere else" (any_birth: 
   for start_ms in heard { expect 0.3 < night.progress(start_ms) < 0.7 }
 }
 
+// The times at which each round's name begins and ends, as its strokes reach the boat.
+fn times_of_name(night: Drift) -> List<(Int, Int)> {
+  parts = night.score
+  var times = List.filled(parts.rounds(), (0, 0))
+  for arrival in night.arrivals {
+    edit round = times[arrival.pulse / parts.round_size]
+    in_round = arrival.pulse % parts.round_size
+    if in_round == 0 { round.0 = arrival.heard_ms }
+    if in_round == parts.name.size - 1 { round.1 = arrival.heard_ms }
+  }
+
+  times
+}
+
+// The harm is a saying that's lost at the bend, however many others there are.
+fn expect_name_in_each_round_of_bend(night: Drift) {
+  heard = Set.of(sayings(night.score.birth, night.arrivals))
+  in_bend = times_of_name(night).filter(((start_ms, end_ms)) => {
+    0.375 <= night.progress(start_ms) and night.progress(end_ms) <= 0.625
+  })
+
+  expect in_bend.size >= night.score.rounds() / 4 - 1
+  for (start_ms, _) in in_bend { expect heard.has(start_ms) }
+}
+
+test "the name is said in every round of the bend" (any_birth: AnyBirth) {
+  expect_name_in_each_round_of_bend(Drift(any_birth.composed() else return))
+}
+
+test "a long night has the name all through its bend, and nowhere else, at every extreme" {
+  water = "pulse {each(100, 250)}\nriver {each(300, 1500)}"
+  lines = "indigo p\nochre p x{each(25, 1000)}"
+  night = Drift(samples.composed("{water}\nname Ni = H.....L/H\npraise p = LL\n{lines}"))
+  expect_name_in_each_round_of_bend(night)
+  for start_ms in sayings(night.score.birth, night.arrivals) {
+    expect 0.3 < night.progress(start_ms) < 0.7
+  }
+}
+
 test "one drum alone never says the name" (any_birth: AnyBirth, drummer: Drummer) {
   night = Drift(any_birth.composed() else return)
   alone = night.arrivals.filter(arrival => arrival.drummer == drummer)

@@ -1,5 +1,5 @@
 // Births for the tests to share.
-import ./birth { Birth, Mark, Phrase, Pulse, Repeat, Span, Stroke }
+import ./birth { Birth, Drummer, Mark, Phrase, Pulse, Repeat, Span, Stroke, Times }
 import ./composer
 import ./notation
 import ./score { Score }
@@ -13,43 +13,63 @@ pub fn rains() -> Score {
 }
 
 type Few = u32 where 1 <= it <= 4
+type Many = u32 where 24 <= it <= 150
+type Rests = Int where 0 <= it <= 30
 type Marks = List<Mark> where it.size <= 10
-type Praise { first: Mark, others: Marks, times: Few }
+
+// A pause is a long run of rests, which the boat's speed stretches.
+type Tune { first: Mark, pause: Rests?, others: Marks }
+type Praise { tune: Tune, times: Few }
 type Praises = List<Praise> where it.size <= 2
 
 // Any birth that the notation accepts, of a size that's quick to test.
 pub type AnyBirth {
-  name: (Stroke, Marks, Stroke),
+  name: (Stroke, Rests?, Marks, Stroke),
   indigo: (Praise, Praises),
   ochre: (Praise, Praises),
+  refrain: (Drummer, Tune, Many)?,  // It ends one drummer's line, and makes the night longer.
   pulse: Pulse,
   span: Span,
 }
 
-fn line_of(first: Praise, others: [Praise]) -> List<Repeat> {
-  var all: List<Praise> = [first]
-  all.extend(others)
-  all.map(praise => {
-    var marks: List<Mark> = [praise.first]
-    marks.extend(praise.others)
-    Repeat { phrase: Phrase { label: "praise", marks }, times: praise.times }
-  })
+fn Tune.marks(self) -> List<Mark> {
+  var marks: List<Mark> = [@first]
+  marks.grow_by(@pause else 0, none)
+  marks.extend(@others)
+  marks
+}
+
+fn Tune.repeated(self, times: Times) -> Repeat {
+  Repeat { phrase: Phrase { label: "praise", marks: @marks() }, times }
+}
+
+fn AnyBirth.line(self, drummer: Drummer) -> List<Repeat> {
+  (first, others) = if drummer is :indigo { @indigo } else { @ochre }
+  var line: List<Repeat> = [first.tune.repeated(first.times)]
+  for praise in others { line.push(praise.tune.repeated(praise.times)) }
+  if @refrain is some((player, tune, times)) and player == drummer {
+    line.push(tune.repeated(times))
+  }
+
+  line
+}
+
+pub fn AnyBirth.written(self) -> Birth {
+  (first, pause, others, last) = @name
+  var marks = Tune { first, pause, others }.marks()
+  marks.push(last)
+  Birth {
+    title: "Born",
+    name: Phrase { label: "Ni", marks },
+    indigo: @line(:indigo),
+    ochre: @line(:ochre),
+    pulse: @pulse,
+    span: @span,
+  }
 }
 
 // Returns none if the birth is refused.
 pub fn AnyBirth.composed(self) -> Score? {
-  var marks: List<Mark> = [@name.0]
-  marks.extend(@name.1)
-  marks.push(@name.2)
-  written = Birth {
-    title: "Born",
-    name: Phrase { label: "Ni", marks },
-    indigo: line_of(@indigo.0, @indigo.1),
-    ochre: line_of(@ochre.0, @ochre.1),
-    pulse: @pulse,
-    span: @span,
-  }
-
-  night = composer.compose(written) catch _ { return none }
+  night = composer.compose(@written()) catch _ { return none }
   night.score
 }
