@@ -11,6 +11,13 @@ pub type Refusal = name_in_praise(Text) | cannot_hide | too_long
 
 pub fn compose(birth: Birth) -> Drift {
   claim if succeeds { result.score.birth == birth and result.score.keeps_secret() }
+
+  // No stretch of either part, however long, has just the written name's strokes.
+  claim if succeeds {
+    not secret.plays(result.score.indigo, birth.name.marks)
+      and not secret.plays(result.score.ochre, birth.name.marks)
+  }
+
   claim if succeeds { ear.hears_name_only_at_bend(result) }
 
   for repeat in birth.indigo + birth.ochre {

@@ -1,3 +1,4 @@
+import ./birth { spell }
 import ./notation
 import ./samples { AnyBirth, composed }
 
@@ -6,6 +7,12 @@ test "a birth that can't keep its secret is refused" {
     "name Ni = HL/\npraise p = LH.L/\nindigo p\nochre p"
   ) fails Refusal.name_in_praise("p")
   expect composed("name Ni = HH\npraise p = .\nindigo p\nochre p") fails Refusal.cannot_hide
+}
+
+test "a drummer's share can't make the name with the praise on each side of it" {
+  written = notation.parse("name Ni = HL/\npraise a = LL\npraise b = /.H\nindigo a\nochre b")
+  expect spell(score.arrange(written, 0).ochre[..12]) == ". . L . . . . / . H . ."
+  expect spell(compose(written).score.ochre[..12]) == "H . . . / . . / . H . ."
 }
 
 test "a birth that wouldn't fit in a WAV file is refused" {

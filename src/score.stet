@@ -98,8 +98,8 @@ fn players(name: [Mark], attempt: Int) -> List<Drummer> {
 // Neither part has the whole name, and the two don't sound it anywhere but at the bend.
 pub fn Score.keeps_secret(self) -> Bool {
   (earliest, latest) = slip_range(@birth)
-  not secret.has_whole_name(@indigo, @name)
-    and not secret.has_whole_name(@ochre, @name)
+  not secret.has_whole_name(@indigo, @birth.name.marks)
+    and not secret.has_whole_name(@ochre, @birth.name.marks)
     and every slip in earliest..=latest {
       slip == 0 or not secret.sound_name(@indigo, @ochre, slip, @name)
     }
