@@ -1,6 +1,6 @@
 // Arranges the two parts for a birth, and says when each drummer begins.
 import random
-import ./birth { Birth, Drummer, Mark }
+import ./birth { Birth, Drummer, Mark, Repeat }
 import ./river { River, mid_bend }
 import ./secret
 import ./weave
@@ -26,6 +26,9 @@ pub type Score {
       interlock(@indigo[pulse], @ochre[pulse], @name[pulse % @round_size])
     }
   }
+
+  claim plays_line(@indigo, @birth.indigo, @name.size, @round_size)
+  claim plays_line(@ochre, @birth.ochre, @name.size, @round_size)
 
 // Returns the parts for one deal of the name, which may give it away. Each attempt has its own
 // deal.
@@ -58,15 +61,35 @@ spec fn is_spoken(written: [Mark], spoken: [Mark]) -> Bool {
     and (every at in 1..written.size { spoken[2 * at - 1] is none })
 }
 
+// The night is long enough for the whole line, and a round for any phrase with two rests on each
+// side. After the name, each round has the phrase whose turn it is, and only rests besides.
+spec fn plays_line(part: [Mark], line: [Repeat], name_size: Int, round_size: Int) -> Bool {
+  round_size > 0
+    and line.size > 0
+    and part.size % round_size == 0
+    and part.size / round_size >= weave.turns(line)
+    and (every repeat in line { name_size + 2 + repeat.phrase.marks.size + 2 <= round_size })
+    and every pulse, mark in part {
+      if pulse % round_size >= name_size {
+        phrase = weave.phrase_at(line, (pulse / round_size) % weave.turns(line))
+        at = pulse % round_size - name_size - 2
+        if 0 <= at < phrase.size { mark == phrase[at] } else { mark is none }
+      }
+    }
+}
+
 fn rounds_for(birth: Birth) -> Int {
   max(fewest_rounds, max(rounds_in(birth.indigo), rounds_in(birth.ochre)))
 }
 
-fn rounds_in(line: [birth.Repeat]) -> Int { line.sum(repeat => Int(repeat.times)) }
+fn rounds_in(line: [Repeat]) -> Int { line.sum(repeat => Int(repeat.times)) }
 
 // A round has to outlast the greatest slip, or the drums would lock again a whole round apart.
 fn round_size_for(birth: Birth, name_size: Size) -> Size {
   claim result > name_size
+  claim every repeat in birth.indigo + birth.ochre {
+    result >= name_size + repeat.phrase.marks.size + 2 * weave.breath
+  }
 
   var praise_size = 0
   for repeat in birth.indigo + birth.ochre {

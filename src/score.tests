@@ -29,16 +29,18 @@ test "neither drummer plays the whole name" (any_birth: AnyBirth) {
   }
 }
 
-test "each drummer plays all of their praise, in order" (any_birth: AnyBirth) {
+test "each drummer plays all of their praise, in order, all night" (any_birth: AnyBirth) {
   score = any_birth.composed() else return
   for drummer in Drummer.all {
-    var round = 0
-    for repeat in score.birth.line(drummer) {
-      for _ in 0..repeat.times {
-        start = round * score.round_size + score.name.size + 2
-        expect score.part(drummer)[start..].starts_with(repeat.phrase.marks)
-        round += 1
-      }
+    line = score.birth.line(drummer)
+    phrases = line.flat_map(repeat => List.filled(repeat.times, spell(repeat.phrase.marks)))
+    expect score.rounds() >= phrases.size
+    for round in 0..score.rounds() {
+      marks = score.part(drummer)[round * score.round_size..(round + 1) * score.round_size]
+      wanted = ". . {phrases[round % phrases.size]} . ."
+      played = spell(marks[score.name.size..])
+      expect played.starts_with(wanted)
+      expect played[wanted.size..].replace(" .", "") == ""
     }
   }
 }

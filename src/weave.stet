@@ -32,19 +32,62 @@ pub fn deal(take name: List<Mark>, players: [Drummer]) -> Deal {
   Deal { name, players: by_pulse }
 }
 
+// How many rounds it takes to play a line once through.
+pub spec fn turns(line: [Repeat]) -> Int {
+  claim result >= line.size
+
+  line.sum(repeat => Int(repeat.times))
+}
+
+// The phrase that has this turn, when a line is written out with all its repeats.
+pub spec fn phrase_at(line: [Repeat], turn: Int) -> [Mark] {
+  if line.size == 0 { return [] }
+  if turn < line[0].times {
+    line[0].phrase.marks
+  } else {
+    phrase_at(line[1..], turn - line[0].times)
+  }
+}
+
 // Returns the praise for each round. A line that runs out starts again.
 pub fn praise_by_round(line: [Repeat], rounds: Size) -> List<List<Mark>> {
   require line.size > 0
   claim result.size == rounds
+  claim every round, marks in result { marks == phrase_at(line, round % turns(line)) }
 
   var praise = List<List<Mark>>()
+  spec var passes = 0
   loop {
-    for repeat in line {
-      for _ in 0..repeat.times {
+    invariant passes >= 0 and praise.size == passes * turns(line)
+    invariant every round, marks in praise { marks == phrase_at(line, round % turns(line)) }
+
+    for index, repeat in line {
+      invariant praise.size == passes * turns(line) + turns(line[..index])
+      invariant every round, marks in praise { marks == phrase_at(line, round % turns(line)) }
+
+      for played in 0..repeat.times {
+        invariant praise.size == passes * turns(line) + turns(line[..index]) + played
+        invariant every round, marks in praise { marks == phrase_at(line, round % turns(line)) }
+
         if praise.size == rounds { return praise }
+        proof has_turn(line, index, played)
+        prove praise.size % turns(line) == turns(line[..index]) + played
         praise.push(repeat.phrase.marks)
       }
     }
+
+    spec passes += 1
+  }
+}
+
+proof fn has_turn(line: [Repeat], index: Int, played: Int) {
+  require 0 <= index < line.size and 0 <= played < line[index].times
+  claim turns(line[..index]) + played < turns(line)
+  claim phrase_at(line, turns(line[..index]) + played) == line[index].phrase.marks
+
+  if index > 0 {
+    has_turn(line[1..], index - 1, played)
+    prove line[1..][..index - 1] == line[..index][1..]
   }
 }
 
