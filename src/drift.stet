@@ -18,8 +18,33 @@ pub type Drift {
   pub readonly length_ms: Int,
   pub readonly arrivals: List<Arrival>,  // In the order that they're heard.
 }
+  claim every at in 1..@arrivals.size { @arrivals[at - 1].heard_ms <= @arrivals[at].heard_ms }
+
+  // Nothing arrives that wasn't played, and no stroke changes on the way.
+  claim every arrival in @arrivals { was_played(@score, arrival) }
+
+  // Each stroke that's played arrives exactly once.
+  claim arrive_once(@score.indigo, :indigo, @arrivals)
+  claim arrive_once(@score.ochre, :ochre, @arrivals)
+
+pub spec fn was_played(score: Score, arrival: Arrival) -> Bool {
+  part = if arrival.drummer is :indigo { score.indigo } else { score.ochre }
+  0 <= arrival.pulse < part.size and part[arrival.pulse] == some(arrival.stroke)
+}
+
+spec fn arrive_once(part: [Mark], drummer: Drummer, arrivals: [Arrival]) -> Bool {
+  every pulse, mark in part {
+    times_heard(arrivals, drummer, pulse) == if mark is none { 0 } else { 1 }
+  }
+}
+
+spec fn times_heard(arrivals: [Arrival], drummer: Drummer, pulse: Int) -> Int {
+  arrivals.count(arrival => arrival.drummer == drummer and arrival.pulse == pulse)
+}
 
 pub fn Drift.new(take score: Score) -> Drift {
+  claim result.score == old score
+
   length_ms = quiet_end_ms + max(end_ms(score, :indigo), end_ms(score, :ochre))
   var arrivals = arrivals_from(score, :indigo, length_ms) + arrivals_from(score, :ochre, length_ms)
   arrivals.sort_by_int(arrival => arrival.heard_ms)
@@ -37,9 +62,18 @@ fn end_ms(score: Score, drummer: Drummer) -> Int {
 }
 
 fn arrivals_from(score: Score, drummer: Drummer, length_ms: Int) -> List<Arrival> {
+  claim every arrival in result { arrival.drummer == drummer and was_played(score, arrival) }
+  claim arrive_once(score.part(drummer), drummer, result)
+
   part = score.part(drummer)
   var arrivals = List<Arrival>()
   for pulse, mark in part {
+    invariant every arrival in arrivals {
+      arrival.drummer == drummer and arrival.pulse < pulse and was_played(score, arrival)
+    }
+
+    invariant arrive_once(part[..pulse], drummer, arrivals)
+
     stroke = mark else continue
     heard_ms = catch_up(score, drummer, score.played_ms(drummer, pulse), length_ms)
     arrivals.push(Arrival { drummer, pulse, stroke, is_open: stands_alone(part, pulse), heard_ms })
