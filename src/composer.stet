@@ -18,7 +18,7 @@ pub fn compose(birth: Birth) -> Drift {
       and not secret.plays(result.score.ochre, birth.name.marks)
   }
 
-  claim if succeeds { ear.hears_name_only_at_bend(result) }
+  claim if succeeds { ear.is_said_only_at_bend(result) }
 
   for repeat in birth.indigo + birth.ochre {
     if secret.has_whole_name(repeat.phrase.marks, birth.name.marks) {

@@ -1,5 +1,7 @@
 // Listens for the name, as someone in the boat would: by the strokes and their times alone.
-import ./birth { Birth, Stroke }
+part proofs/ear
+
+import ./birth { Birth, Mark, Stroke }
 import ./drift { Arrival, Drift }
 
 const tolerance_ms = 30  // A rhythm that's out by more than this limps.
@@ -13,8 +15,10 @@ pub fn sayings(written: Birth, arrivals: [Arrival]) -> List<Int> {
 
 // Says whether every saying of the name that reaches the boat is at the bend.
 pub fn hears_name_only_at_bend(night: Drift) -> Bool {
+  claim if result { is_said_only_at_bend(night) }
+
   written = night.score.birth
-  size = birth.strokes_of(written.name.marks).size
+  size = written.name.marks.count(mark => mark is not none)
   every _, first in first_strokes(written, night.arrivals) {
     is_at_bend(night, night.arrivals[first..first + size])
   }
@@ -24,6 +28,11 @@ pub fn hears_name_only_at_bend(night: Drift) -> Bool {
 // last to the ends of the middle third. On a wide river they're whole pulses apart by then, so the
 // strokes also have to be in step: as far apart in time as they are in the parts, to half a pulse.
 fn is_at_bend(night: Drift, saying: [Arrival]) -> Bool {
+  require saying.size > 0
+  claim if result {
+    is_midway(saying, night.length_ms) and is_in_step(saying, night.score.birth.pulse)
+  }
+
   pulse_ms = night.score.birth.pulse
   3 * saying[saying.size - 1].heard_ms >= night.length_ms
     and 3 * saying[0].heard_ms <= 2 * night.length_ms
@@ -35,21 +44,43 @@ fn is_at_bend(night: Drift, saying: [Arrival]) -> Bool {
 
 // Returns the index of the arrival with which each clear saying of the name begins.
 fn first_strokes(written: Birth, arrivals: [Arrival]) -> List<Int> {
+  claim every first in result { is_said(written, arrivals, first) }
+  claim every first in 0..arrivals.size {
+    if is_said(written, arrivals, first) { result.has(first) }
+  }
+
+  name = syllables(written)
+  var firsts = List<Int>()
+  for first in 0..arrivals.size - name.size + 1 {
+    invariant every found in firsts { is_said(written, arrivals, found) }
+    invariant every tried in 0..first {
+      if is_said(written, arrivals, tried) { firsts.has(tried) }
+    }
+
+    end = first + name.size
+    stands_clear = is_gap(arrivals, first, written.pulse) and is_gap(arrivals, end, written.pulse)
+    is_found = stands_clear and says(arrivals[first..end], name)
+    proof hearing_is_saying(written, name, arrivals, first)
+    prove is_found == is_said(written, arrivals, first)
+    if is_found { firsts.push(first) }
+  }
+
+  firsts
+}
+
+fn syllables(written: Birth) -> List<Syllable> {
+  claim are_syllables(result, written.name.marks, written.pulse)
+
   var name = List<Syllable>()
   for at, mark in written.name.marks {
+    invariant are_syllables(name, written.name.marks[..at], written.pulse)
+
     if mark is some(stroke) {
       name.push(Syllable { stroke, due_ms: 2 * at * written.pulse })
     }
   }
 
-  var firsts = List<Int>()
-  for first in 0..=arrivals.size - name.size {
-    end = first + name.size
-    stands_clear = is_gap(arrivals, first, written.pulse) and is_gap(arrivals, end, written.pulse)
-    if stands_clear and says(arrivals[first..end], name) { firsts.push(first) }
-  }
-
-  firsts
+  name
 }
 
 pub fn first_and_last(starts: [Int]) -> (Int, Int) {
@@ -58,6 +89,9 @@ pub fn first_and_last(starts: [Int]) -> (Int, Int) {
 }
 
 fn says(heard: [Arrival], name: [Syllable]) -> Bool {
+  require heard.size == name.size
+  claim result == (has_strokes(heard, name) and has_rhythm(heard, name))
+
   (every at, syllable in name { heard[at].stroke == syllable.stroke })
     and every at in 1..name.size {
       gap_ms = heard[at].heard_ms - heard[at - 1].heard_ms
@@ -69,4 +103,65 @@ fn says(heard: [Arrival], name: [Syllable]) -> Bool {
 fn is_gap(arrivals: [Arrival], index: Int, pulse_ms: Int) -> Bool {
   if index == 0 or index == arrivals.size { return true }
   arrivals[index].heard_ms - arrivals[index - 1].heard_ms >= pulse_ms / 2
+}
+
+// The claims' own account of hearing follows. It shares nothing with the code above, so that a slip
+// there can't change both.
+
+// Where the strokes stand among the marks.
+pub spec fn places(marks: [Mark]) -> [Int] {
+  claim result.size == marks.count(mark => mark is not none)
+  claim every at in result { 0 <= at < marks.size }
+
+  if marks.size == 0 { return [] }
+  last = marks.size - 1
+  if marks[last] is none { places(marks[..last]) } else { places(marks[..last]) + [last] }
+}
+
+// The arrivals from `first` on have the name's strokes, at half speed, with each gap right to 30 ms
+// and half a pulse clear on each side.
+pub spec fn is_said(written: Birth, arrivals: [Arrival], first: Int) -> Bool {
+  strokes = places(written.name.marks)
+  end = first + strokes.size
+  0 <= first
+    and end <= arrivals.size
+    and is_clear(arrivals, first, written.pulse)
+    and is_clear(arrivals, end, written.pulse)
+    and (every nth, at in strokes { written.name.marks[at] == some(arrivals[first + nth].stroke) })
+    and every nth in 1..strokes.size {
+      heard_ms = arrivals[first + nth].heard_ms - arrivals[first + nth - 1].heard_ms
+      -30 <= heard_ms - 2 * (strokes[nth] - strokes[nth - 1]) * written.pulse <= 30
+    }
+}
+
+spec fn is_clear(arrivals: [Arrival], at: Int, pulse_ms: Int) -> Bool {
+  if 0 < at < arrivals.size {
+    arrivals[at - 1].heard_ms + pulse_ms / 2 <= arrivals[at].heard_ms
+  }
+}
+
+// No saying of the name is over before the middle third of the drift, or begins after it. And none
+// is made of strokes that have slipped against each other by half a pulse.
+pub spec fn is_said_only_at_bend(night: Drift) -> Bool {
+  written = night.score.birth
+  every first in 0..night.arrivals.size {
+    if is_said(written, night.arrivals, first) {
+      saying = night.arrivals[first..first + places(written.name.marks).size]
+      is_midway(saying, night.length_ms) and is_in_step(saying, written.pulse)
+    }
+  }
+}
+
+spec fn is_midway(saying: [Arrival], length_ms: Int) -> Bool {
+  (any arrival in saying { 3 * arrival.heard_ms >= length_ms })
+    and any arrival in saying { 3 * arrival.heard_ms <= 2 * length_ms }
+}
+
+spec fn is_in_step(saying: [Arrival], pulse_ms: Int) -> Bool {
+  every nth in 1..saying.size {
+    (before, after) = (saying[nth - 1], saying[nth])
+    slip_ms =
+      (after.heard_ms - after.pulse * pulse_ms) - (before.heard_ms - before.pulse * pulse_ms)
+    -pulse_ms < 2 * slip_ms < pulse_ms
+  }
 }
