@@ -1,43 +1,19 @@
+import ./printed
 import ./samples { AnyBirth }
-
-data Printed { shape: Text, x: F64, y: F64, caption: Text }
-
-fn between(text: Str, start: Str, end: Str) -> Str {
-  (_, some(rest)) = text.cut_text(start) else panic("expected {start}")
-  rest.cut_text(end).0
-}
-
-// Reads one plate's marks back from the picture.
-fn printed(picture: Str, drummer: Drummer) -> List<Printed> {
-  between(picture, "<g id='{drummer.name}'>\n", "</g>").lines().map(line => {
-    Printed {
-      shape: between(line, "href='#", "'"),
-      x: between(line, " x='", "'").to_float() else panic("x is a number"),
-      y: between(line, " y='", "'").to_float() else panic("y is a number"),
-      caption: between(line, "<title>", "<"),
-    }
-  })
-}
 
 test "each plate has a mark for each arrival, with its sign, at its time" (any_birth: AnyBirth) {
   night = Drift(any_birth.composed() else return)
   picture = svg(night)
   page = Layout(night)
   for drummer in Drummer.all {
-    marks = printed(picture, drummer)
+    marks = printed.plate(picture, drummer)
     heard = night.arrivals.filter(arrival => arrival.drummer == drummer)
     expect marks.size == heard.size
     for index, arrival in heard {
       rounds = (marks[index].y - 378.0) / 156.0 + (marks[index].x - 160.0) / 1080.0
       expect (rounds * F64(page.row_ms) - F64(arrival.heard_ms - page.start_ms)).abs() < 1.0
       expect marks[index].caption.starts_with("{drummer.name} {arrival.stroke.name} at ")
-    }
-
-    for (shape, stroke) in Set.of(
-      List.filled_by(heard.size, at => (marks[at].shape, heard[at].stroke))
-    ) {
-      drawing = between(picture, "<g id='{shape}'>", "\n")
-      expect drawing.contains(between(motif.sign(stroke, 0.0, 0.0, 1.0).text(), "d='", "'"))
+      expect (marks[index].stroke, marks[index].time_ms()) == (arrival.stroke, arrival.heard_ms)
     }
   }
 }
@@ -65,6 +41,45 @@ test "the fish is whole at the bend, and broken away from it" (any_birth: AnyBir
     if 10.0 <= of_24 <= 14.0 { expect pulses < 0.2 }
     if of_24 <= 6.0 or of_24 >= 18.0 { expect pulses > 0.4 }
   }
+}
+
+fn expect_fish_only_at_bend(night: Drift) {
+  parts = night.score
+  marks = printed.marks(svg(night))
+  whole = printed.whole_fish(marks, 0.2 * 1080.0 / F64(parts.round_size))
+  for fish in whole {
+    expect fish.map(mark => mark.stroke) == birth.strokes_of(parts.birth.name.marks)
+    expect Drummer.all.all(drummer => fish.any(mark => mark.drummer == drummer))
+    expect night.progress(fish[fish.size - 1].time_ms()) > 0.3
+    expect night.progress(fish[0].time_ms()) < 0.7
+  }
+
+  // In the bend, all that's printed while the name is being said is one whole fish.
+  name_ms = parts.name.size * parts.birth.pulse
+  starts = ear.sayings(parts.birth, night.arrivals).filter(start_ms => {
+    0.375 <= night.progress(start_ms) and night.progress(start_ms + name_ms) <= 0.625
+  })
+
+  expect starts.size >= parts.rounds() / 4 - 1
+  times = marks.map(mark => mark.time_ms())
+  for start_ms in starts {
+    first = times.partition_point(time_ms => time_ms < start_ms)
+    end = times.partition_point(time_ms => time_ms < start_ms + name_ms)
+    expect whole.has(copy marks[first..end])
+  }
+}
+
+test "as printed, the slices join into a fish all through the bend, and nowhere else" (
+  any_birth: AnyBirth,
+) {
+  expect_fish_only_at_bend(Drift(any_birth.composed() else return))
+}
+
+test "a long night has its fish at the bend, at every extreme" {
+  water = "pulse {each(100, 250)}\nriver {each(300, 1500)}"
+  expect_fish_only_at_bend(
+    Drift(samples.composed("{water}\nname Ni = H..L/H\npraise p = LL\nindigo p x400\nochre p"))
+  )
 }
 
 test "a title can't break the picture" {

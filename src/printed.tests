@@ -1,0 +1,101 @@
+// Reads a cloth back from its SVG, as its owner would, knowing nothing of the night it came from.
+import ./birth { Drummer, Stroke }
+
+pub data Corner { x: F64, y: F64 }
+
+// A piece of a fish, by the two ends of its back.
+pub data Slice { front: Corner, back: Corner, has_eye: Bool, has_tail: Bool }
+
+pub data Printed {
+  drummer: Drummer,  // By its dye.
+  stroke: Stroke,    // By the sign in its shape.
+  slice: Slice?,     // It's none for a leaf.
+  x: F64,
+  y: F64,
+  caption: Text,
+}
+
+table colour(drummer: Drummer) -> Str {
+  :indigo => "#1b3494"
+  :ochre  => "#e59a0c"
+}
+
+// How the outlines begin of a diamond, a ring, a rising bar and a falling one.
+table sign(stroke: Stroke) -> Str {
+  :high => "d='M0-12 8 0 0 12-8 0Z'"
+  :low  => "d='M-10 0a10 10 "
+  :rise => "d='M-10 10H-2L10-10H2Z'"
+  :fall => "d='M10 10H2L-10-10H-2Z'"
+}
+
+fn between(text: Str, start: Str, end: Str) -> Str {
+  (_, some(rest)) = text.cut_text(start) else panic("expected {start}")
+  rest.cut_text(end).0
+}
+
+fn number(text: Str) -> F64 { text.to_float() else panic("expected a number") }
+
+pub fn Printed.time_ms(self) -> Int {
+  between(@caption, " at ", " s").replace(".", "").to_int() else panic("expected a time")
+}
+
+// Returns the marks in one dye, in the order that they're printed.
+pub fn plate(picture: Str, drummer: Drummer) -> List<Printed> {
+  dyed = between(picture, "\n<g fill='{colour(drummer)}'", "</g></g>")
+  (opening, some(lines)) = dyed.cut_text("<g id='{drummer.name}'>\n") else panic("wrong dye")
+  if dyed.contains("transform") or opening.count("<") > 0 { panic("the plate has been moved") }
+
+  var shapes = Map<Text, (Stroke, Slice?)>(), marks = List<Printed>()
+  for line in lines.lines() {
+    id = between(line, "href='#", "'")
+    (stroke, slice) =
+      shapes.get_or_insert_by(id, () => shape(between(picture, "<g id='{id}'>", "\n")))
+    (x, y) = (number(between(line, " x='", "'")), number(between(line, " y='", "'")))
+    marks.push(Printed { drummer, stroke, slice, x, y, caption: between(line, "<title>", "<") })
+  }
+
+  marks
+}
+
+// Returns the marks of both dyes, in reading order.
+pub fn marks(picture: Str) -> List<Printed> {
+  (plate(picture, :indigo) + plate(picture, :ochre)).sorted_by(mark => (mark.y, mark.x))
+}
+
+fn shape(drawing: Str) -> (Stroke, Slice?) {
+  [stroke] = Stroke.all.filter(each => drawing.contains(sign(each))) else panic("expected one sign")
+  if drawing.starts_with("<g transform='rotate(") { return (stroke, none) }
+
+  // A slice's outline runs along its back, in many short steps, and then curves once to its belly.
+  // Only a tail takes more curves than that.
+  paths = drawing.split_text("<path d='M").map(path => path.cut('\'').0)
+  outline = paths.first_where(path => path.cut('Q').0.count(" ") > 10) else panic("no outline")
+  back = outline.cut('Q').0.words().map(word => number(word))
+  slice = Slice {
+    front: Corner { x: back[0], y: back[1] },
+    back: Corner { x: back[back.size - 2], y: back[back.size - 1] },
+    has_eye: drawing.contains("<circle"),
+    has_tail: outline.cut('L').0.count("Q") > 1,
+  }
+
+  (stroke, slice)
+}
+
+// Returns each run of slices that goes from an eye to a tail, with no joint wider than `gap`.
+pub fn whole_fish(in_order: [Printed], gap: F64) -> List<List<Printed>> {
+  var whole = List<List<Printed>>(), fish = List<Printed>()
+  for mark in in_order {
+    slice = mark.slice else continue
+    if slice.has_eye or not (fish.last() is some(last) and meet(last, mark, gap)) { fish.clear() }
+    if slice.has_eye or not fish.is_empty() { fish.push(mark) }
+    if slice.has_tail and not fish.is_empty() { whole.push(replace(edit fish, [])) }
+  }
+
+  whole
+}
+
+fn meet(left: Printed, right: Printed, gap: F64) -> Bool {
+  (some(before), some(after)) = (left.slice, right.slice) else return false
+  (left.x + before.back.x - right.x - after.front.x).abs() < gap
+    and left.y + before.back.y == right.y + after.front.y
+}
