@@ -1,3 +1,5 @@
+import ./cloth
+import ./printed
 import ./samples
 
 // A short night, which is quick to mix.
@@ -22,6 +24,56 @@ test "the mix is every arrival at its time, and nothing else" {
   var mixed = List<Frame>()
   mix(night, frames => mixed.extend(frames))
   is_same = mixed == plain_mix(night)
+  expect is_same
+}
+
+// Reads the strokes off a cloth. One rings if its dye has no other within a pulse of it.
+fn read_strokes(picture: Str, pulse_ms: Int) -> List<Arrival> {
+  marks = printed.marks(picture)
+  marks.map(mark => {
+    nearby = marks.count(other => {
+      other.drummer == mark.drummer and 2 * (other.time_ms() - mark.time_ms()).abs() < 3 * pulse_ms
+    })
+
+    Arrival {
+      drummer: mark.drummer,
+      pulse: 0,
+      stroke: mark.stroke,
+      is_open: nearby == 1,
+      heard_ms: mark.time_ms(),
+    }
+  })
+}
+
+test "the sound is the cloth played back: each mark's stroke, on its dye's drum" {
+  set_time_limit(120s)
+  night = Drift(samples.composed("""
+    pulse 100
+    river 300
+    name Ni = HL/
+    praise a = \\/LH.\\.L
+    praise b = H./.\\/LH
+    indigo a b
+    ochre b b a
+    """))
+
+  strokes = read_strokes(cloth.svg(night), 100)
+  var frames = List.filled(night.length_ms * samples_per_ms, silence), kinds = 0
+  for (drummer, stroke, is_open), alike in strokes.group_by(
+    each => (each.drummer, each.stroke, each.is_open)
+  ) {
+    kinds += 1
+    sound = timbre.strike(drummer, stroke, is_open, 100)
+    for arrival in alike {
+      add_stroke(edit frames[arrival.heard_ms * samples_per_ms..], sound, crossing(night, arrival))
+    }
+  }
+
+  expect kinds == 16  // Both drums have every stroke, open and damped.
+
+  var saved = List<u8>(), air = Ambience(night.length_ms)
+  record(night, bytes => saved.extend(bytes))
+  is_same = saved[44..] == wav.encode(frames.map(frame => air.surround(frame)))
   expect is_same
 }
 
