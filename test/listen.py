@@ -1,14 +1,29 @@
 #!/usr/bin/env python3
 """Makes each example birth with the built program, listens to its WAV, and reads its cloth.
 
-It knows the two tones, and nothing of how the program places its strokes.
+It knows the two tones and how each drum knocks, and nothing of how the program places its strokes.
 """
-import array, cmath, glob, math, os, re, subprocess, wave
+import array, cmath, collections, glob, math, os, re, subprocess, wave
 from xml.etree import ElementTree
 
 PER_MS = 48
 LOW_HZ, HIGH_HZ = 220.0, 293.66
 SVG = "{http://www.w3.org/2000/svg}"
+TONES = {(True, True): "H", (False, False): "L", (False, True): "/", (True, False): "\\"}
+SYMBOLS = {"high": "H", "low": "L", "rise": "/", "fall": "\\"}
+KNOCKS = {"indigo": 0.5, "ochre": 2}  # The skin sounds an octave below the tone, and the log one above.
+
+# The drummers praise in alternate rounds, so that every kind of stroke can be heard by itself.
+TAKING_TURNS = r"""
+river 300
+name Ni = H L / L H
+praise every = \ / L H . \ . / . L . H
+praise hush = .
+indigo every hush
+ochre hush every
+"""
+
+Mark = collections.namedtuple("Mark", "ms drum symbol is_praise")
 
 
 def read_mono(path):
@@ -28,17 +43,49 @@ def find_onsets(sound):
     return [ms for ms in range(1, len(clicks)) if clicks[ms] > 200 and clicks[ms] > 2 * clicks[ms - 1]]
 
 
-def is_high(sound, from_ms):
+def strength(sound, from_ms, hz):
     window = sound[from_ms * PER_MS:(from_ms + 40) * PER_MS]
-    def strength(hz):
-        turn = -2j * math.pi * hz / 48000
-        return abs(sum(sample * cmath.exp(turn * at) for at, sample in enumerate(window)))
-    return strength(HIGH_HZ) > strength(LOW_HZ)
+    turn = -2j * math.pi * hz / 48000
+    return abs(sum(sample * cmath.exp(turn * at) for at, sample in enumerate(window)))
+
+
+def is_high(sound, from_ms, ratio=1):
+    return strength(sound, from_ms, ratio * HIGH_HZ) > strength(sound, from_ms, ratio * LOW_HZ)
 
 
 def hear_stroke(sound, onset, pulse):
-    tones = is_high(sound, onset + 20), is_high(sound, onset + 3 * pulse // 2)
-    return {(True, True): "H", (False, False): "L", (False, True): "/", (True, False): "\\"}[tones]
+    return TONES[is_high(sound, onset + 20), is_high(sound, onset + 3 * pulse // 2)]
+
+
+def hear_damped_stroke(sound, onset, pulse, drum):
+    """It hardly rings, so this goes by the pitch of its knock."""
+    return TONES[is_high(sound, onset, KNOCKS[drum]), is_high(sound, onset + pulse // 2, KNOCKS[drum])]
+
+
+def hear_drum(sound, onset):
+    """A ring has the upper octave too, so a knock is the skin's unless that is far the stronger."""
+    skin, log = (max(strength(sound, onset, KNOCKS[drum] * hz) for hz in (LOW_HZ, HIGH_HZ))
+                 for drum in ("indigo", "ochre"))
+    return "indigo" if 2 * skin > log else "ochre"
+
+
+def check_strokes(sound, marks, pulse):
+    """Hears the drum and the stroke of each mark that the other drum doesn't cover, and returns those."""
+    def is_open(mark):
+        return sum(other.drum == mark.drum and abs(other.ms - mark.ms) < 1.5 * pulse for other in marks) == 1
+
+    checked = []
+    for mark in marks:
+        if any(other.drum != mark.drum and -3 * pulse < other.ms - mark.ms < 2 * pulse for other in marks):
+            continue
+        drum = hear_drum(sound, mark.ms)
+        if is_open(mark):
+            symbol = hear_stroke(sound, mark.ms, pulse)
+        else:
+            symbol = hear_damped_stroke(sound, mark.ms, pulse, drum)
+        assert (drum, symbol) == (mark.drum, mark.symbol), f"heard {drum} {symbol} for {mark}"
+        checked.append((mark, is_open(mark)))
+    return checked
 
 
 def find_sayings(sound, onsets, name, pulse):
@@ -51,21 +98,29 @@ def find_sayings(sound, onsets, name, pulse):
             and all(hear_stroke(sound, ms, pulse) == mark for ms, (_, mark) in zip(run, wanted))]
 
 
-def printed_times(path):
+def read_marks(path):
     picture = ElementTree.parse(path)
-    plates = [picture.find(f".//{SVG}g[@id='{dye}']") for dye in ("indigo", "ochre")]
-    captions = [mark.find(SVG + "title").text for plate in plates for mark in plate]
-    return sorted(round(1000 * float(caption.split()[-2])) for caption in captions)
+    marks = []
+    for dye in ("indigo", "ochre"):
+        for mark in picture.find(f".//{SVG}g[@id='{dye}']"):
+            _, stroke, _, seconds, _ = mark.find(SVG + "title").text.split()
+            is_praise = mark.get("href").startswith("#leaf")
+            marks.append(Mark(round(1000 * float(seconds)), dye, SYMBOLS[stroke], is_praise))
+    return sorted(marks)
 
 
 births = sorted(glob.glob(os.path.join(os.path.dirname(__file__), "../births/*.birth")))
 assert births
-for birth in births:
+with open("turns.birth", "w") as file:
+    file.write(TAKING_TURNS)
+
+for birth in births + ["turns.birth"]:
     command = [os.environ["PROGRAM"], birth, "--wav", "night.wav", "--svg", "cloth.svg"]
     report = subprocess.run(command, check=True, capture_output=True, text=True).stdout
     sound = read_mono("night.wav")
     onsets = find_onsets(sound)
-    printed = printed_times("cloth.svg")
+    marks = read_marks("cloth.svg")
+    printed = [mark.ms for mark in marks]
 
     assert set(onsets) <= set(printed), f"{birth}: heard but not printed: {set(onsets) - set(printed)}"
     # A click can be covered by the other drum's, if that came in the 10 ms before it.
@@ -78,3 +133,7 @@ for birth in births:
     sayings = find_sayings(sound, onsets, name, pulse)
     assert len(sayings) >= 6 and f"is heard {len(sayings)} times" in report, (birth, sayings)
     assert all(0.3 < ms * PER_MS / len(sound) < 0.7 for ms in sayings), (birth, sayings)
+
+    checked = check_strokes(sound, marks, pulse)
+    praise_kinds = {(mark.drum, mark.symbol, is_open) for mark, is_open in checked if mark.is_praise}
+    assert len(praise_kinds) >= (16 if birth == "turns.birth" else 4), (birth, praise_kinds)
