@@ -27,6 +27,11 @@ fn check_apart(first: cli.File?, second: cli.File?) {
 }
 
 fn run(options: Options) {
+  // Only a night that the composer accepted is drawn, sounded or reported.
+  claim before cloth.svg(drawn) { composer.compose returned drawn }
+  claim before sound.record(sounded, _) { composer.compose returned sounded }
+  claim before report.text(reported) { composer.compose returned reported }
+
   check_apart(options.birth, options.wav)
   check_apart(options.birth, options.svg)
   written = notation.parse(io.read_text(options.birth.path()))
