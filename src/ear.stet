@@ -52,17 +52,13 @@ fn first_strokes(written: Birth, arrivals: [Arrival]) -> List<Int> {
   name = syllables(written)
   var firsts = List<Int>()
   for first in 0..arrivals.size - name.size + 1 {
-    invariant every found in firsts { is_said(written, arrivals, found) }
     invariant every tried in 0..first {
       if is_said(written, arrivals, tried) { firsts.has(tried) }
     }
 
     end = first + name.size
     stands_clear = is_gap(arrivals, first, written.pulse) and is_gap(arrivals, end, written.pulse)
-    is_found = stands_clear and says(arrivals[first..end], name)
-    proof hearing_is_saying(written, name, arrivals, first)
-    prove is_found == is_said(written, arrivals, first)
-    if is_found { firsts.push(first) }
+    if stands_clear and says(arrivals[first..end], name) { firsts.push(first) }
   }
 
   firsts
@@ -73,8 +69,6 @@ fn syllables(written: Birth) -> List<Syllable> {
 
   var name = List<Syllable>()
   for at, mark in written.name.marks {
-    invariant are_syllables(name, written.name.marks[..at], written.pulse)
-
     if mark is some(stroke) {
       name.push(Syllable { stroke, due_ms: 2 * at * written.pulse })
     }

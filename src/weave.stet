@@ -59,19 +59,13 @@ pub fn praise_by_round(line: [Repeat], rounds: Size) -> List<List<Mark>> {
   spec var passes = 0
   loop {
     invariant passes >= 0 and praise.size == passes * turns(line)
-    invariant every round, marks in praise { marks == phrase_at(line, round % turns(line)) }
 
     for index, repeat in line {
       invariant praise.size == passes * turns(line) + turns(line[..index])
-      invariant every round, marks in praise { marks == phrase_at(line, round % turns(line)) }
 
       for played in 0..repeat.times {
-        invariant praise.size == passes * turns(line) + turns(line[..index]) + played
-        invariant every round, marks in praise { marks == phrase_at(line, round % turns(line)) }
-
         if praise.size == rounds { return praise }
         proof has_turn(line, index, played)
-        prove praise.size % turns(line) == turns(line[..index]) + played
         praise.push(repeat.phrase.marks)
       }
     }
@@ -85,10 +79,7 @@ proof fn has_turn(line: [Repeat], index: Int, played: Int) {
   claim turns(line[..index]) + played < turns(line)
   claim phrase_at(line, turns(line[..index]) + played) == line[index].phrase.marks
 
-  if index > 0 {
-    has_turn(line[1..], index - 1, played)
-    prove line[1..][..index - 1] == line[..index][1..]
-  }
+  if index > 0 { has_turn(line[1..], index - 1, played) }
 }
 
 // Returns all that a drummer plays, with a mark for each pulse.

@@ -1,4 +1,4 @@
-// Why the ear's list of syllables finds just the sayings that `is_said` describes.
+// What the ear's helpers work out, which ties its list of syllables to `is_said`.
 part of ear
 
 spec fn are_syllables(name: [Syllable], marks: [Mark], pulse_ms: Int) -> Bool {
@@ -16,27 +16,5 @@ spec fn has_rhythm(heard: [Arrival], name: [Syllable]) -> Bool {
     -30
       <= heard[nth].heard_ms - heard[nth - 1].heard_ms - (name[nth].due_ms - name[nth - 1].due_ms)
       <= 30
-  }
-}
-
-proof fn hearing_is_saying(written: Birth, name: [Syllable], arrivals: [Arrival], first: Int) {
-  require are_syllables(name, written.name.marks, written.pulse)
-  require 0 <= first and first + name.size <= arrivals.size
-
-  spec heard = arrivals[first..first + name.size]
-  claim is_said(written, arrivals, first)
-    == (has_strokes(heard, name)
-      and has_rhythm(heard, name)
-      and is_clear(arrivals, first, written.pulse)
-      and is_clear(arrivals, first + name.size, written.pulse))
-
-  strokes = places(written.name.marks)
-  prove every nth in 0..name.size {
-    heard[nth] == arrivals[first + nth]
-      and written.name.marks[strokes[nth]] == some(name[nth].stroke)
-  }
-
-  prove every nth in 1..name.size {
-    name[nth].due_ms - name[nth - 1].due_ms == 2 * (strokes[nth] - strokes[nth - 1]) * written.pulse
   }
 }

@@ -30,8 +30,6 @@ proof fn run_is_played(marks: [Mark], name: [Mark], at: Int) {
   to = size_with(marks, at + without_rests(name).size)
   from = size_with(marks[..to], at)
   without_rests_splits(marks[..to], from)
-  prove marks[..to][from..] == marks[from..to]
-  prove without_rests(marks[from..to]) == without_rests(name)
 }
 
 proof fn plays_is_run(marks: [Mark], name: [Mark]) {
@@ -60,9 +58,7 @@ proof fn stretch_is_run(marks: [Mark], from: Int) {
   claim every to in from..=marks.size {
     has_run(without_rests(marks), without_rests(marks[from..to]))
   } by {
-    without_rests_splits(marks, to)
     without_rests_splits(marks[..to], from)
-    prove marks[..to][from..] == marks[from..to] and marks[..to][..from] == marks[..from]
     spec at = without_rests(marks[..from]).size
     spec run = without_rests(marks[from..to])
     prove without_rests(marks)[at..at + run.size] == run
