@@ -73,7 +73,7 @@ fn plate(night: Drift, page: Layout, drummer: Drummer) -> Html {
 fn mark(night: Drift, page: Layout, arrival: Arrival) -> Html {
   Arrival { drummer, stroke, heard_ms, .. } = arrival
   at = page.point(heard_ms)
-  (x, y) = (number(at.x), number(at.y))
+  (x, y) = (at.x.to_fixed(page.decimals()), number(at.y))
   seconds = "{heard_ms / 1000}.{(heard_ms % 1000).zero_pad(3)}"
   caption: Html = "<title>{drummer.name} {stroke.name} at {seconds} s</title>"
   in_round = arrival.pulse % night.score.round_size

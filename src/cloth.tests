@@ -1,8 +1,7 @@
 import ./printed
 import ./samples { AnyBirth }
 
-test "each plate has a mark for each arrival, with its sign, at its time" (any_birth: AnyBirth) {
-  night = Drift(any_birth.composed() else return)
+fn expect_mark_for_each_arrival(night: Drift) {
   picture = svg(night)
   page = Layout(night)
   for drummer in Drummer.all {
@@ -16,6 +15,17 @@ test "each plate has a mark for each arrival, with its sign, at its time" (any_b
       expect (marks[index].stroke, marks[index].time_ms()) == (arrival.stroke, arrival.heard_ms)
     }
   }
+}
+
+test "each plate has a mark for each arrival, with its sign, at its time" (any_birth: AnyBirth) {
+  expect_mark_for_each_arrival(Drift(any_birth.composed() else return))
+}
+
+test "a mark is placed to the millisecond, even in a very long round" {
+  rests = ".".repeat(each(26, 3500))
+  praise = "praise a = .\npraise b = .{rests}\nindigo a\nochre b"
+  name = "name Ni = \\{".".repeat(29)}HL"
+  expect_mark_for_each_arrival(Drift(samples.composed("pulse 232\nriver 300\n{name}\n{praise}")))
 }
 
 // How far the fish is pulled apart in each round: 0 if the two plates are in register.

@@ -29,6 +29,11 @@ pub fn Layout.point(self, heard_ms: Int) -> Point {
   Point { x: (width - row_width) / 2.0 + along, y: row_y(elapsed_ms / @row_ms) }
 }
 
+// How many decimals it takes to place a mark along its row to the millisecond.
+pub fn Layout.decimals(self) -> Size {
+  if @row_ms <= 20_000 { 1 } else { 3 }
+}
+
 pub fn row_y(row: Int) -> F64 { head_height + (F64(row) + 0.5) * row_height }
 pub fn Layout.foot_y(self) -> F64 { head_height + F64(@rows) * row_height }
 pub fn Layout.height(self) -> F64 { @foot_y() + foot_height }
