@@ -21,6 +21,15 @@ test "each plate has a mark for each arrival, with its sign, at its time" (any_b
   expect_mark_for_each_arrival(Drift(any_birth.composed() else return))
 }
 
+test "no mark is off the cloth, or in its head or its foot" (any_birth: AnyBirth) {
+  picture = svg(Drift(any_birth.composed() else return))
+  foot_y = printed.height(picture) - layout.foot_height
+  for mark in printed.marks(picture) {
+    expect 160.0 <= mark.x <= 1240.0
+    expect layout.head_height + 72.0 <= mark.y <= foot_y - 72.0  // A leaf is up to 72 tall.
+  }
+}
+
 test "a mark is placed to the millisecond, even in a very long round" {
   rests = ".".repeat(each(26, 3500))
   praise = "praise a = .\npraise b = .{rests}\nindigo a\nochre b"

@@ -39,6 +39,8 @@ pub fn Printed.time_ms(self) -> Int {
   between(@caption, " at ", " s").replace(".", "").to_int() else panic("expected a time")
 }
 
+pub fn height(picture: Str) -> F64 { number(between(picture, "viewBox='0 0 1400.0 ", "'")) }
+
 // Returns the marks in one dye, in the order that they're printed.
 pub fn plate(picture: Str, drummer: Drummer) -> List<Printed> {
   dyed = between(picture, "\n<g fill='{colour(drummer)}'", "</g></g>")
