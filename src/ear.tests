@@ -1,6 +1,7 @@
 import ./birth { Drummer }
 import ./notation
 import ./samples { AnyBirth }
+import ./score
 
 fn hear(strokes: [(Stroke, Int)]) -> List<Int> {
   written = notation.parse("name Ni = HL./\npraise p = .\nindigo p\nochre p")
@@ -64,6 +65,14 @@ test "a long night has the name all through its bend, and nowhere else, at every
   for start_ms in sayings(night.score.birth, night.arrivals) {
     expect 0.3 < night.progress(start_ms) < 0.7
   }
+}
+
+// The lock lasts longest on the narrowest river, where the drums slide apart most slowly.
+test "the last sayings of a fading lock are still at the bend" {
+  water = "river 300\npulse {each(100, 250)}"
+  lines = "praise p = .\nindigo p\nochre p x{each(24..48)}"
+  written = notation.parse("{water}\nname Ni = {each("HL/", "H.........L/")}\n{lines}")
+  expect hears_name_only_at_bend(Drift(score.arrange(written, each(0, 1))))
 }
 
 test "one drum alone never says the name" (any_birth: AnyBirth, drummer: Drummer) {
