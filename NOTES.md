@@ -5,6 +5,8 @@
   may not play the name's strokes one after another, in any rhythm at all.
 - The spec doesn't say what happens to a name that can't be hidden, as when a praise phrase has
   the name in it. The birth is refused with the reason, and its phrases are never altered.
+- The spec doesn't say where the bend ends, and the lock fades gradually. A saying is taken to be at
+  the bend if some of it is in the middle third of the drift, with the drums in step to half a pulse.
 
 ## Rules that must always hold
 1. Neither drummer ever plays the whole name.
@@ -25,9 +27,7 @@
 - A stroke rings if its drummer rests on both sides of it, and is damped otherwise.
 - The farther drummer plays harder all night, so that both are equally loud at the bend.
 - The name counts as heard when each gap in it is right to 30 ms, with half a pulse clear on each side.
-- A saying is at the bend if some of it falls in the middle third of the drift, and the drums are
-  in step to half a pulse. That leaves room for the lock to fade. A deal with any other saying, as
-  heard from the moving boat, gives the name away.
+- A deal also gives the name away if the moving boat would hear it off the bend, even once.
 - A birth that would be drummed for over six hours is refused, since a WAV file holds little more.
 - The name's label chooses the cloth's ground colour and crackle. A birth always gives the same files.
 - An output replaces a file that's there, but never the birth or the other output.

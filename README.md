@@ -62,22 +62,39 @@ the name's always are, and the others are damped. Only at the bend do the rings 
 
 ## What's proved, and what's tested
 
-**Proved,** for every birth that's accepted:
+**Proved,** for every birth that's accepted. The proofs begin once the notation has been read, and
+end at the list of strokes that reach the boat, from which the sound and the cloth are made.
 - Laid side by side, the two parts make exactly the written name in every round, at half speed,
   with each stroke played by one drummer and no other stroke inside it.
+- Each drummer plays all of their praise, in the written order, and starts again if it runs out.
+  A round has one phrase after the name, with at least two rests on each side and no other stroke.
 - Each drummer keeps a steady pulse, and the same pulse of both parts reaches the middle of the
-  bend in the same millisecond, given the travel times. Working out those times is only tested.
+  bend in the same millisecond, given the travel times.
+- Every stroke that's played reaches the boat exactly once, as the same stroke from the same drum,
+  and nothing else does. Working out when it arrives is only tested.
 
-**Checked on every run,** and the birth is refused otherwise. The checks themselves are tested.
-- Neither part has the name's strokes one after another, in any rhythm.
+**Checked on every run,** and the name is dealt again or the birth is refused otherwise. It's proved
+that the command only draws, sounds or reports a night that passed.
+- Neither part has the name's strokes one after another, in any rhythm. This check is proved to
+  miss none.
+- The moving boat hears the name only at the bend: some of each saying is in the middle third of
+  the drift, with the drums in step to half a pulse. This check is proved to miss no saying, given
+  the times of arrival. A saying has each gap right to 30 ms, no other stroke in it, and half a pulse
+  clear on each side, so a near miss isn't ruled out.
 - The parts don't make the name when they're slipped by any other whole number of pulses that the
-  river allows.
-- The moving boat hears the name only at the bend.
+  river allows. This check is only tested.
 
 **Only tested:**
-- On generated births: the boat hears the name at least five times, and only around the bend. One
-  drum alone never says it, and nor would both if sound took no time. All the praise is played, in
-  order. Each arrival has one mark on the cloth, and the fish is whole only around the bend.
-- On the examples: `test/listen.py` finds the strokes in the saved WAV, matches them with the SVG's
-  marks both ways, and picks out the name by its pitches.
+- On generated births, of 24 to about 160 rounds, and on a few longer nights: the boat hears the
+  name in every round of the bend, and at least five times. Read back from the SVG, each arrival
+  has one mark, with its dye, its sign and its time, and the slices join into a fish all through
+  the bend, and only around it.
+- On generated births: a stroke is late by its distance alone. One drum never says the name, and
+  nor would both if sound took no time.
+- That births which can be hidden are accepted: one long name among generated praise, every name of
+  four strokes among one phrase, and the examples.
+- On one birth that has every kind of stroke: the WAV is the cloth played back, sample for sample.
+- On the examples, and a birth whose drummers take turns: `test/listen.py` finds the strokes in the
+  saved WAV, matches their times with the SVG's marks both ways, and picks out the name by its
+  pitches. Where the other drum doesn't cover a stroke, it also hears which drum and stroke it is.
 - Reading the notation, the timbres and the rest of the picture.
