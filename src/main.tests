@@ -68,3 +68,12 @@ test "saves the cloth, and won't put the sound in the same file" with scenarios 
     expect scenarios.read_file("out") is some(picture) and picture.ends_with("</svg>\n")
   })
 }
+
+test "a sound that's already there survives being named as both outputs" with scenarios {
+  with_tool(() => {
+    scenarios.write_file("night.wav", "last night's sound")
+    expect run_command("rains.birth --wav night.wav --svg night.wav").exit_code == 2
+    is_kept = scenarios.read_file("night.wav") == "last night's sound"
+    expect is_kept
+  })
+}
