@@ -32,6 +32,19 @@ fn run(options: Options) {
   claim before sound.record(sounded, _) { composer.compose returned sounded }
   claim before report.text(reported) { composer.compose returned reported }
 
+  // No file is replaced until each pair of the three has been found to be apart.
+  claim before io.save(_, _) {
+    check_apart(options.birth, options.wav) returned _
+      and check_apart(options.birth, options.svg) returned _
+      and check_apart(options.svg, options.wav) returned _
+  }
+
+  claim before io.save_with(_, _, _) {
+    check_apart(options.birth, options.wav) returned _
+      and check_apart(options.birth, options.svg) returned _
+      and check_apart(options.svg, options.wav) returned _
+  }
+
   check_apart(options.birth, options.wav)
   check_apart(options.birth, options.svg)
   written = notation.parse(io.read_text(options.birth.path()))
