@@ -21,9 +21,15 @@ type SameFile {}
 
 // Refuses to save over the birth, or to save both outputs in one file.
 fn check_apart(first: cli.File?, second: cli.File?) {
-  if first is some(one) and second is some(other) and io.is_same_file(one.path(), other.path()) {
+  if first is some(one) and second is some(other) and is_one_file(one.path(), other.path()) {
     fail SameFile {}
   }
+}
+
+// A file that doesn't exist yet can only be told by its full path.
+fn is_one_file(one: Path, other: Path) -> Bool {
+  if io.exists(one) { return io.is_same_file(one, other) }
+  io.is_within(one, other) and io.is_within(other, one)
 }
 
 fn run(options: Options) {
@@ -45,12 +51,15 @@ fn run(options: Options) {
       and check_apart(options.svg, options.wav) returned _
   }
 
+  text = io.read_text(options.birth.path())
   check_apart(options.birth, options.wav)
   check_apart(options.birth, options.svg)
-  written = notation.parse(io.read_text(options.birth.path()))
-  night = composer.compose(written)
+  check_apart(options.svg, options.wav)
+  night = composer.compose(notation.parse(text))
   if options.svg is some(file) { io.save(file.path(), cloth.svg(night)) }
-  check_apart(options.svg, options.wav)  // This can only tell once the file exists.
+
+  // Two new names may only now turn out to be one, as on a disk that ignores case.
+  check_apart(options.svg, options.wav)
   if options.wav is some(file) {
     io.save_with(file.path(), fill: add => sound.record(night, add))
   }
