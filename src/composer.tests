@@ -76,6 +76,22 @@ test "a birth is refused if no deal keeps the name from the moving boat" {
   expect compose(written) fails Refusal.cannot_hide
 }
 
+// With the first deal, the boat hears \ at 7.454 s and L at 8.442 s, and then / from both drums,
+// at 8.619 s and 8.632 s.
+const doubled_upstream = """
+  pulse 100
+  river 1500
+  name Ni = \\....L/
+  praise a = .\\........../
+  praise b = ......................L./
+  indigo a
+  ochre b
+  """
+
+test "the name is given away off the bend even if both drums play one of its strokes" {
+  expect not ear.hears_name_only_at_bend(Drift(score.arrange(notation.parse(doubled_upstream), 0)))
+}
+
 // The tests on generated births pass over one that's refused, so a check that refused too much
 // would only make them quieter.
 test "a long name is accepted, whatever its praise and its river" (any_birth: AnyBirth) {
