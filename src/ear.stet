@@ -112,6 +112,19 @@ pub spec fn places(marks: [Mark]) -> [Int] {
   if marks[last] is none { places(marks[..last]) } else { places(marks[..last]) + [last] }
 }
 
+// The strokes that a listener can tell apart. One that follows the same stroke within 30 ms only
+// makes it louder.
+pub spec fn told_apart(arrivals: [Arrival]) -> [Arrival] {
+  if arrivals.size <= 1 { return arrivals }
+  (before, last) = (arrivals[arrivals.size - 2], arrivals[arrivals.size - 1])
+  earlier = told_apart(arrivals[..arrivals.size - 1])
+  if last.stroke != before.stroke or before.heard_ms + 30 < last.heard_ms {
+    earlier + [last]
+  } else {
+    earlier
+  }
+}
+
 // The arrivals from `first` on have the name's strokes, at half speed, with each gap right to 30 ms
 // and half a pulse clear on each side.
 pub spec fn is_said(written: Birth, arrivals: [Arrival], first: Int) -> Bool {
@@ -138,9 +151,10 @@ spec fn is_clear(arrivals: [Arrival], at: Int, pulse_ms: Int) -> Bool {
 // is made of strokes that have slipped against each other by half a pulse.
 pub spec fn is_said_only_at_bend(night: Drift) -> Bool {
   written = night.score.birth
-  every first in 0..night.arrivals.size {
-    if is_said(written, night.arrivals, first) {
-      saying = night.arrivals[first..first + places(written.name.marks).size]
+  heard = told_apart(night.arrivals)
+  every first in 0..heard.size {
+    if is_said(written, heard, first) {
+      saying = heard[first..first + places(written.name.marks).size]
       is_midway(saying, night.length_ms) and is_in_step(saying, written.pulse)
     }
   }

@@ -28,6 +28,27 @@ test "the name is said over and over at the bend, and nowhere else" (any_birth: 
   for start_ms in heard { expect 0.3 < night.progress(start_ms) < 0.7 }
 }
 
+type Lag = Int where 0 <= it <= 30
+
+test "a saying is still heard when the other drum joins in on any of its strokes" (
+  any_birth: AnyBirth,
+  lags: (Lag, Lag?, Lag?),
+) {
+  night = Drift(any_birth.composed() else return)
+  parts = night.score
+  var doubled = copy night.arrivals
+  for index, arrival in night.arrivals {
+    is_name = arrival.pulse % parts.round_size < parts.name.size
+    if not is_name or not (0.375 <= night.progress(arrival.heard_ms) <= 0.625) { continue }
+    lag = [some(lags.0), lags.1, lags.2][index % 3] else continue
+    drummer = Drummer.all[1 - Int(arrival.drummer)]
+    doubled.push(Arrival { ..arrival, drummer, heard_ms: arrival.heard_ms + lag })
+  }
+
+  doubled.sort_by_int(arrival => arrival.heard_ms)
+  expect sayings(parts.birth, doubled) == sayings(parts.birth, night.arrivals)
+}
+
 // The times at which each round's name begins and ends, as its strokes reach the boat.
 fn times_of_name(night: Drift) -> List<(Int, Int)> {
   parts = night.score
