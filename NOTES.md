@@ -27,6 +27,7 @@
 - A stroke rings if its drummer rests on both sides of it, and is damped otherwise.
 - The farther drummer plays harder all night, so that both are equally loud at the bend.
 - The name counts as heard when each gap in it is right to 30 ms, with half a pulse clear on each side.
+  The same stroke from both drums within 30 ms counts as one, at the time of the first.
 - A deal also gives the name away if the moving boat would hear it off the bend, even once.
 - A birth that would be drummed for over six hours is refused, since a WAV file holds little more.
 - The name's label chooses the cloth's ground colour and crackle. A birth always gives the same files.

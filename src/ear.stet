@@ -5,12 +5,14 @@ import ./birth { Birth, Mark, Stroke }
 import ./drift { Arrival, Drift }
 
 const tolerance_ms = 30  // A rhythm that's out by more than this limps.
+const blend_ms = 30      // The same stroke from both drums is heard as one, if they're this close.
 
 data Syllable { stroke: Stroke, due_ms: Int }
 
 // Returns the time at which each clear saying of the name begins.
 pub fn sayings(written: Birth, arrivals: [Arrival]) -> List<Int> {
-  first_strokes(written, arrivals).map(first => arrivals[first].heard_ms)
+  heard = without_doubles(arrivals)
+  first_strokes(written, heard).map(first => heard[first].heard_ms)
 }
 
 // Says whether every saying of the name that reaches the boat is at the bend.
@@ -19,9 +21,25 @@ pub fn hears_name_only_at_bend(night: Drift) -> Bool {
 
   written = night.score.birth
   size = written.name.marks.count(mark => mark is not none)
-  every _, first in first_strokes(written, night.arrivals) {
-    is_at_bend(night, night.arrivals[first..first + size])
+  heard = without_doubles(night.arrivals)
+  every _, first in first_strokes(written, heard) { is_at_bend(night, heard[first..first + size]) }
+}
+
+// A doubled stroke is heard when the first of the two arrives.
+fn without_doubles(arrivals: [Arrival]) -> List<Arrival> {
+  claim result == told_apart(arrivals)
+
+  var heard = List<Arrival>()
+  for at, arrival in arrivals {
+    invariant heard == told_apart(arrivals[..at])
+
+    is_double = at > 0
+      and arrivals[at - 1].stroke == arrival.stroke
+      and arrival.heard_ms - arrivals[at - 1].heard_ms <= blend_ms
+    if not is_double { heard.push(arrival) }
   }
+
+  heard
 }
 
 // The bend is the middle quarter of the drift, but the drums slide apart slowly, so their lock can

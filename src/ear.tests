@@ -21,6 +21,12 @@ test "the ear wants the right strokes, in rhythm, and clear of any others" {
   expect hear([]).is_empty()
 }
 
+test "the same stroke twice within 30 ms is heard as one, at the time of the first" {
+  expect hear([(:high, 100), (:high, 130), (:low, 400), (:rise, 1000), (:rise, 1000)]) == [100]
+  expect hear([(:high, 100), (:low, 400), (:low, 431), (:rise, 1000)]).is_empty()
+  expect hear([(:high, 100), (:low, 400), (:fall, 401), (:rise, 1000)]).is_empty()
+}
+
 test "the name is said over and over at the bend, and nowhere else" (any_birth: AnyBirth) {
   night = Drift(any_birth.composed() else return)
   heard = sayings(night.score.birth, night.arrivals)
