@@ -1,6 +1,7 @@
 // The words on the cloth: the title at its head, the selvedges, and the name, map and key at its
 // foot.
 import markup
+import unicode
 import ./birth { Drummer, Stroke }
 import ./drift { Drift }
 import ./ground { Ground, selvedge }
@@ -72,8 +73,16 @@ fn panel(colours: Ground, height: F64) -> Html {
 
 // A line of text, which is made smaller if it's too long for its panel.
 fn line(words: Str, y: F64, size: F64) -> Html {
-  fitted = min(size, (panel_width - 120.0) / (0.62 * F64(words.char_count())))
+  fitted = min(size, (panel_width - 120.0) / words.char_list().sum(c => ems(c)))
   "<text y='{y}' font-size='{number(fitted)}' font-style='italic'>{words}</text>"
+}
+
+// The room to allow for a character. The viewer chooses the font, so this errs on the wide side.
+fn ems(c: Char) -> F64 {
+  columns = unicode.char_width(c)
+  if columns == 2 { return 1.25 }  // An ideograph or an emoji.
+  is_small = unicode.is_lower(c) and c is not 'm' | 'w'
+  if is_small or columns == 0 or c is '0'..='9' | ' ' | ',' | '.' { 0.62 } else { 1.0 }
 }
 
 fn map(night: Drift, colours: Ground) -> Html {
