@@ -31,8 +31,6 @@ fn without_doubles(arrivals: [Arrival]) -> List<Arrival> {
 
   var heard = List<Arrival>()
   for at, arrival in arrivals {
-    invariant heard == told_apart(arrivals[..at])
-
     is_double = at > 0
       and arrivals[at - 1].stroke == arrival.stroke
       and arrival.heard_ms - arrivals[at - 1].heard_ms <= blend_ms

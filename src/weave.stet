@@ -58,6 +58,7 @@ pub fn praise_by_round(line: [Repeat], rounds: Size) -> List<List<Mark>> {
   var praise = List<List<Mark>>()
   spec var passes = 0
   loop {
+    // The line has been played right through this many times.
     invariant passes >= 0 and praise.size == passes * turns(line)
 
     for index, repeat in line {
