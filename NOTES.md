@@ -7,6 +7,12 @@
   the name in it. The birth is refused with the reason, and its phrases are never altered.
 - The spec doesn't say where the bend ends, and the lock fades gradually. A saying is taken to be at
   the bend if some of it is in the middle third of the drift, with the drums in step to half a pulse.
+- Should a near miss off the bend count as giving the name away? Today it doesn't. About one
+  ordinary birth in 3,000, with a name of four strokes or fewer, has the name there in rhythm, but
+  with a different stroke less than half a pulse before or after it. Counting those would deal them
+  again or refuse them. The same goes for a gap that's out by just over 30 ms.
+- Should a run save both outputs or neither? Today the cloth is saved first. If the sound then fails
+  or is interrupted, the new cloth is left beside any older sound, which it may not match.
 
 ## Rules that must always hold
 1. Neither drummer ever plays the whole name.
@@ -31,4 +37,6 @@
 - A deal also gives the name away if the moving boat would hear it off the bend, even once.
 - A birth that would be drummed for over six hours is refused, since a WAV file holds little more.
 - The name's label chooses the cloth's ground colour and crackle. A birth always gives the same files.
-- An output replaces a file that's there, but never the birth or the other output.
+- An output replaces a file that's there, but never the birth or the other output. Giving one file
+  two jobs is refused before anything is saved. If two new names turn out to be one only when the
+  cloth is saved, as through a dangling link, the cloth stays and the sound is refused.

@@ -16,8 +16,8 @@ left out. `births/harvest.birth` and `births/flood.birth` are two more examples.
   over. Then the current carries you past.
 - **The cloth** reads like a page, with each mark at the moment that you hear it. A stroke of
   praise is a leaf, and a stroke of the name is a slice of a fish. The indigo and ochre slices lie
-  scattered and overprinted, except under the moon at the bend, where they make the fish whole.
-  In a browser, point at a mark to see its time.
+  scattered and overprinted, except at the bend, where they make the fish whole. A moon marks the
+  middle of the bend. In a browser, point at a mark to see its time.
 
 ## Writing a birth
 
@@ -80,9 +80,13 @@ that the command only draws, sounds or reports a night that passed.
 - The moving boat hears the name only at the bend: some of each saying is in the middle third of
   the drift, with the drums in step to half a pulse. This check is proved to miss no saying, given
   the times of arrival. A saying has each gap right to 30 ms, no other stroke in it, and half a pulse
-  clear on each side, so a near miss isn't ruled out.
+  clear on each side. A stroke that both drums play within 30 ms counts as one. A near miss isn't
+  ruled out, such as the name with a different stroke close behind it.
 - The parts don't make the name when they're slipped by any other whole number of pulses that the
   river allows. This check is only tested.
+
+It's also proved that nothing is saved until the birth and the outputs have been checked to be
+different files. Telling whether two names are one file is only tested.
 
 **Only tested:**
 - On generated births, of 24 to about 160 rounds, and on a few longer nights: the boat hears the
