@@ -1,4 +1,5 @@
 import ./samples { AnyBirth }
+import ./timbre
 
 test "every stroke that's played is heard once, in order" (any_birth: AnyBirth) {
   night = Drift(any_birth.composed() else return)
@@ -18,6 +19,33 @@ test "a stroke is late by its distance from the boat, and by nothing else" (any_
     metres = (boat.x - water.drum(arrival.drummer).x).hypot(boat.y)
     expect (F64(arrival.heard_ms - played_ms) - metres / 340.0 * 1000.0).abs() < 1.0
     expect 0 <= arrival.heard_ms <= night.length_ms - quiet_end_ms
+  }
+}
+
+test "on any passage, each stroke is heard where its sound meets the boat" (
+  any_birth: AnyBirth,
+  boat: Listener,
+) {
+  night = Drift(any_birth.composed() else return, boat)
+  water = night.score.water()
+  for arrival in night.arrivals {
+    gone = F64(arrival.heard_ms) / F64(night.length_ms)
+    at = water.boat((F64(boat.from) * (1.0 - gone) + F64(boat.to) * gone) / 100.0)
+    metres = (at.x - water.drum(arrival.drummer).x).hypot(at.y)
+    late_ms = arrival.heard_ms - night.score.played_ms(arrival.drummer, arrival.pulse)
+    expect (F64(late_ms) - metres / 340.0 * 1000.0).abs() < 1.0
+  }
+}
+
+// The praise fills its round, so both drummers play as late as they ever can.
+test "the last stroke rings out before the night ends, wherever the boat is" {
+  water = "pulse 100\nriver {each(300, 1500)}"
+  parts =
+    samples.composed("{water}\nname Ni = HL/H\npraise p = {"L".repeat(40)}\nindigo p\nochre p")
+  for to in 0..=100 {
+    night = Drift(parts, Listener { from: 100 - to, to })
+    left_ms = night.length_ms - night.arrivals[night.arrivals.size - 1].heard_ms
+    expect left_ms * timbre.samples_per_ms >= timbre.stroke_samples
   }
 }
 

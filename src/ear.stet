@@ -3,6 +3,7 @@ part proofs/ear
 
 import ./birth { Birth, Mark, Stroke }
 import ./drift { Arrival, Drift }
+import ./listener { Listener }
 
 const tolerance_ms = 30  // A rhythm that's out by more than this limps.
 const blend_ms = 30      // The same stroke from both drums is heard as one, if they're this close.
@@ -40,18 +41,21 @@ fn without_doubles(arrivals: [Arrival]) -> List<Arrival> {
   heard
 }
 
-// The bend is the middle quarter of the drift, but the drums slide apart slowly, so their lock can
+// The bend is the middle quarter of the river, but the drums slide apart slowly, so their lock can
 // last to the ends of the middle third. On a wide river they're whole pulses apart by then, so the
 // strokes also have to be in step: as far apart in time as they are in the parts, to half a pulse.
 fn is_at_bend(night: Drift, saying: [Arrival]) -> Bool {
   require saying.size > 0
   claim if result {
-    is_midway(saying, night.length_ms) and is_in_step(saying, night.score.birth.pulse)
+    is_midway(saying, night.listener, night.length_ms)
+      and is_in_step(saying, night.score.birth.pulse)
   }
 
   pulse_ms = night.score.birth.pulse
-  3 * saying[saying.size - 1].heard_ms >= night.length_ms
-    and 3 * saying[0].heard_ms <= 2 * night.length_ms
+  start = night.listener.scaled_place(saying[0].heard_ms, night.length_ms)
+  end = night.listener.scaled_place(saying[saying.size - 1].heard_ms, night.length_ms)
+  3 * max(start, end) >= 100 * night.length_ms
+    and 3 * min(start, end) <= 200 * night.length_ms
     and every at in 1..saying.size {
       gap_ms = saying[at].heard_ms - saying[at - 1].heard_ms
       2 * (gap_ms - (saying[at].pulse - saying[at - 1].pulse) * pulse_ms).abs() < pulse_ms
@@ -163,22 +167,32 @@ spec fn is_clear(arrivals: [Arrival], at: Int, pulse_ms: Int) -> Bool {
   }
 }
 
-// No saying of the name is over before the middle third of the drift, or begins after it. And none
-// is made of strokes that have slipped against each other by half a pulse.
+// No saying of the name is heard wholly upstream of place 33⅓, or wholly downstream of 66⅔. And
+// none is made of strokes that have slipped against each other by half a pulse.
 pub spec fn is_said_only_at_bend(night: Drift) -> Bool {
   written = night.score.birth
   heard = told_apart(night.arrivals)
   every first in 0..heard.size {
     if is_said(written, heard, first) {
       saying = heard[first..first + places(written.name.marks).size]
-      is_midway(saying, night.length_ms) and is_in_step(saying, written.pulse)
+      is_midway(saying, night.listener, night.length_ms) and is_in_step(saying, written.pulse)
     }
   }
 }
 
-spec fn is_midway(saying: [Arrival], length_ms: Int) -> Bool {
-  (any arrival in saying { 3 * arrival.heard_ms >= length_ms })
-    and any arrival in saying { 3 * arrival.heard_ms <= 2 * length_ms }
+spec fn is_midway(saying: [Arrival], boat: Listener, length_ms: Int) -> Bool {
+  (any arrival in saying {
+    3 * weigh_ends(boat, arrival.heard_ms, length_ms) >= 100 * length_ms
+  })
+    and any arrival in saying {
+      3 * weigh_ends(boat, arrival.heard_ms, length_ms) <= 200 * length_ms
+    }
+}
+
+// Weighs a passage's start by the time that's left, and its end by the time that's gone. Divided by
+// the night's length, that's the boat's place.
+spec fn weigh_ends(boat: Listener, time_ms: Int, length_ms: Int) -> Int {
+  boat.from * (length_ms - time_ms) + boat.to * time_ms
 }
 
 spec fn is_in_step(saying: [Arrival], pulse_ms: Int) -> Bool {

@@ -102,6 +102,41 @@ test "the last sayings of a fading lock are still at the bend" {
   expect hears_name_only_at_bend(Drift(score.arrange(written, each(0, 1))))
 }
 
+type InBend = Int where 38 <= it <= 62
+
+test "moored from 38 to 62, the name is heard in every round" (
+  any_birth: AnyBirth,
+  inside: InBend,
+) {
+  parts = any_birth.composed() else return
+  for at in [38, inside, 62] {
+    night = Drift(parts, Listener { from: at, to: at })
+    heard = Set.of(sayings(parts.birth, night.arrivals))
+    for (start_ms, _) in times_of_name(night) { expect heard.has(start_ms) }
+    expect hears_name_only_at_bend(night)
+  }
+}
+
+// Says whether two strokes that are in step, and 300 ms apart, are at the bend.
+fn counts_as_bend(night: Drift, start_ms: Int) -> Bool {
+  first = Arrival { drummer: :indigo, pulse: 0, stroke: :high, is_open: true, heard_ms: start_ms }
+  is_at_bend(night, [first, Arrival { ..first, pulse: 2, heard_ms: start_ms + 300 }])
+}
+
+test "a moored boat is at the bend from 34 to 66" {
+  parts = samples.rains()
+  for at in 0..=100 {
+    expect counts_as_bend(Drift(parts, Listener { from: at, to: at }), 0) == (34 <= at <= 66)
+  }
+}
+
+test "a saying is at the bend if one end of it is, whichever way the boat goes" {
+  night = Drift(samples.rains(), each(Listener {}, Listener { from: 100, to: 0 }))
+  (enters_ms, leaves_ms) = (night.length_ms.ceil_div(3), 2 * night.length_ms / 3)
+  starts = [enters_ms - 301, enters_ms - 300, leaves_ms, leaves_ms + 1]
+  expect starts.map(start_ms => counts_as_bend(night, start_ms)) == [false, true, true, false]
+}
+
 test "one drum alone never says the name" (any_birth: AnyBirth, drummer: Drummer) {
   night = Drift(any_birth.composed() else return)
   alone = night.arrivals.filter(arrival => arrival.drummer == drummer)
