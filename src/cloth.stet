@@ -33,9 +33,9 @@ pub fn svg(night: Drift) -> Text {
   picture.xml()
 }
 
-// The middle of the rows in which the name is heard.
-fn bend_y(night: Drift, page: Layout) -> F64 {
-  (first_ms, last_ms) = ear.first_and_last(ear.sayings(night.score.birth, night.arrivals))
+// The middle of the rows in which the name is heard, if there are any.
+fn bend_y(night: Drift, page: Layout) -> F64? {
+  (first_ms, last_ms) = try ear.first_and_last(ear.sayings(night.score.birth, night.arrivals))
   (page.point(first_ms).y + page.point(last_ms).y) / 2.0
 }
 

@@ -1,3 +1,4 @@
+import ./listener { Listener }
 import ./printed
 import ./samples { AnyBirth }
 
@@ -17,17 +18,40 @@ fn expect_mark_for_each_arrival(night: Drift) {
   }
 }
 
-test "each plate has a mark for each arrival, with its sign, at its time" (any_birth: AnyBirth) {
-  expect_mark_for_each_arrival(Drift(any_birth.composed() else return))
+test "each plate has a mark for each arrival, with its sign, at its time" (
+  any_birth: AnyBirth,
+  chosen: Listener,
+) {
+  parts = any_birth.composed() else return
+  for boat in [Listener {}, chosen] { expect_mark_for_each_arrival(Drift(parts, boat)) }
 }
 
-test "no mark is off the cloth, or in its head or its foot" (any_birth: AnyBirth) {
-  picture = svg(Drift(any_birth.composed() else return))
+fn expect_marks_in_rows(picture: Str) {
   foot_y = printed.height(picture) - layout.foot_height
   for mark in printed.marks(picture) {
     expect 160.0 <= mark.x <= 1240.0
     expect layout.head_height + 72.0 <= mark.y <= foot_y - 72.0  // A leaf is up to 72 tall.
   }
+}
+
+test "no mark is off the cloth, or in its head or its foot" (
+  any_birth: AnyBirth,
+  chosen: Listener,
+) {
+  parts = any_birth.composed() else return
+  for boat in [Listener {}, chosen] { expect_marks_in_rows(svg(Drift(parts, boat))) }
+}
+
+test "the moon is centred on the rows that have a whole fish" {
+  (from, to) = each((0, 100), (50, 50), (80, 45), (0, 39), (60, 100))
+  picture = svg(Drift(samples.rains(), Listener { from, to }))
+  rows = printed.whole_fish(printed.marks(picture), 0.2 * 1080.0 / 25.0).map(fish => fish[0].y)
+  expect printed.moon_y(picture) == (rows[0] + rows[rows.size - 1]) / 2.0
+}
+
+test "there's no moon if the name isn't heard" {
+  (from, to) = each((20, 20), (100, 70))
+  expect printed.moon_y(svg(Drift(samples.rains(), Listener { from, to }))) is none
 }
 
 test "a mark is placed to the millisecond, even in a very long round" {

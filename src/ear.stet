@@ -97,10 +97,7 @@ fn syllables(written: Birth) -> List<Syllable> {
   name
 }
 
-pub fn first_and_last(starts: [Int]) -> (Int, Int) {
-  if starts.is_empty() { panic("the parts always lock at the bend") }
-  (starts[0], starts[starts.size - 1])
-}
+pub fn first_and_last(starts: [Int]) -> (Int, Int)? { (try starts.first(), try starts.last()) }
 
 fn says(heard: [Arrival], name: [Syllable]) -> Bool {
   require heard.size == name.size

@@ -51,7 +51,15 @@ fn Ground.fan(self, x: Int, y: Int) -> Html {
 }
 
 // What goes under the marks.
-pub fn Ground.field(self, page: Layout, moon_y: F64) -> Html {
+pub fn Ground.field(self, page: Layout, moon_y: F64?) -> Html {
+  moon: Html = if moon_y is some(y) { @moon(y) } else { "" }
+  """
+    <rect width='{width}' height='{page.height()}' fill='url(#waves)'/>
+    {moon}
+    """
+}
+
+fn Ground.moon(self, y: F64) -> Html {
   rays = List.filled_by(72, index => {
     ray: Html =
       "<path d='M-24 2 0-46 24 2Z' transform='rotate({5 * index}) translate(0 -{moon_radius})'/>"
@@ -64,8 +72,7 @@ pub fn Ground.field(self, page: Layout, moon_y: F64) -> Html {
   })
 
   """
-    <rect width='{width}' height='{page.height()}' fill='url(#waves)'/>
-    <g transform='translate({width / 2.0} {number(moon_y)})' fill='{cotton}'>
+    <g transform='translate({width / 2.0} {number(y)})' fill='{cotton}'>
     <circle r='{moon_radius + 52.0}' fill='{@deep}'/>{rays}<circle r='{moon_radius}'/>
     <circle r='{moon_radius - 16.0}' stroke='{@base}' stroke-width='11' stroke-linecap='round' stroke-dasharray='0 23.73'/>
     <g fill='none' stroke='{@bright}' stroke-width='2.5' opacity='.55'>{ripples}</g>

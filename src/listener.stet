@@ -6,6 +6,9 @@ pub type PlaceNumber = Int where 0 <= it <= 100
 // The boat passes evenly through the places between its ends, and takes all night to do it.
 pub data Listener { from: PlaceNumber = 0, to: PlaceNumber = 100 }
 
+pub fn Listener.is_whole_drift(self) -> Bool { @from == 0 and @to == 100 }
+pub fn Listener.is_moored(self) -> Bool { @from == @to }
+
 // Where the boat is at this time of a night, from 0 at indigo's landing to 1 at ochre's.
 pub fn Listener.progress(self, time_ms: Int, length_ms: Int) -> F64 {
   F64(@scaled_place(time_ms, length_ms)) / F64(100 * length_ms)

@@ -41,6 +41,12 @@ pub fn Printed.time_ms(self) -> Int {
 
 pub fn height(picture: Str) -> F64 { number(between(picture, "viewBox='0 0 1400.0 ", "'")) }
 
+// How far down the cloth the middle of the moon is.
+pub fn moon_y(picture: Str) -> F64? {
+  (before, some(_)) = picture.cut_text(")' fill='#f7ecd2'>\n<circle r='612'") else return none
+  number(before.cut_last(' ').1 else panic("expected the moon's place"))
+}
+
 // Returns the marks in one dye, in the order that they're printed.
 pub fn plate(picture: Str, drummer: Drummer) -> List<Printed> {
   dyed = between(picture, "\n<g fill='{colour(drummer)}'", "</g></g>")

@@ -19,7 +19,7 @@ pub fn text(night: Drift) -> Text {
     {"the bend".pad_end(margin)}  {spell(parts.name)}
 
     The drums are {written.span} m apart, with a pulse of {written.pulse} ms. Ochre begins {wait_ms} ms after indigo.
-    The drift takes {clock(night.length_ms)}. {when_heard(night)}
+    {passage(night)} {when_heard(night)}
     """
 }
 
@@ -36,11 +36,20 @@ fn rounds_of(parts: Score, drummer: Drummer) -> Text {
   lines.join("\n")
 }
 
+fn passage(night: Drift) -> Text {
+  boat = night.listener
+  length = clock(night.length_ms)
+  if boat.is_whole_drift() { return "The drift takes {length}." }
+  if boat.is_moored() { return "The boat is moored at {boat.from} for {length}." }
+  "The boat goes from {boat.from} to {boat.to} in {length}."
+}
+
 fn when_heard(night: Drift) -> Text {
   starts = ear.sayings(night.score.birth, night.arrivals)
-  (first, last) = ear.first_and_last(starts)
+  (first, last) = ear.first_and_last(starts) else return "The name is not heard."
   end = last + night.score.name.size * night.score.birth.pulse
-  "The name is heard {starts.size} times, from {clock(first)} to {clock(end)}."
+  how_often = if starts.size == 1 { "once" } else { "{starts.size} times" }
+  "The name is heard {how_often}, from {clock(first)} to {clock(end)}."
 }
 
 pub fn clock(time_ms: Int) -> Text {
