@@ -2,12 +2,14 @@
 import ./birth { Birth }
 import ./drift { Drift }
 import ./ear
+import ./listener { Listener }
 import ./score
 import ./secret
 
 const deals_to_try = 200
 
 pub type Refusal = name_in_praise(Text) | cannot_hide | too_long
+pub type HeardOffBend {}
 
 pub fn compose(birth: Birth) -> Drift {
   claim if succeeds { result.score.birth == birth and result.score.keeps_secret() }
@@ -39,4 +41,22 @@ pub fn compose(birth: Birth) -> Drift {
   }
 
   fail Refusal.cannot_hide
+}
+
+// Returns a composed night as this listener hears it. The drummers don't know who's listening, so a
+// passage that would give the name away is refused, and the name isn't dealt again.
+pub fn listen(take night: Drift, listener: Listener) -> Drift {
+  proved require ear.is_said_only_at_bend(night)
+  claim if succeeds {
+    result.score == (old night).score and result.length_ms == (old night).length_ms
+  }
+
+  claim if succeeds {
+    result.listener == listener and ear.is_said_only_at_bend(result)
+  }
+
+  if listener == night.listener { return night }
+  heard = Drift(night.score, listener)
+  if not ear.hears_name_only_at_bend(heard) { fail HeardOffBend {} }
+  heard
 }

@@ -4,18 +4,27 @@ import io
 import system
 import ./cloth
 import ./composer
+import ./listener { Listener, PlaceNumber }
 import ./notation
 import ./report
 import ./sound
 
 // Hides a child's name between two distant drums, and prints what each drummer plays.
 data Options {
-  birth: cli.File,  // the birth announcement
-  wav: cli.File?,   // save the sound of the drift
-  svg: cli.File?,   // save the score, as a length of cloth
-}
+  birth: cli.File,     // the birth announcement
+  wav: cli.File?,      // save the sound of the passage
+  svg: cli.File?,      // save the score, as a length of cloth
+  from: PlaceNumber?,  // start at this place, or else at 0, indigo's landing
+  to: PlaceNumber?,    // end at this place, or else at 100, ochre's landing
+  at: PlaceNumber?,    // moor at this place all night; the bend is around 50
+} where at is none or (from is none and to is none), "--at can't go with --from or --to"
 
 Options is cli.Cli { birth as "BIRTH" }
+
+fn Options.listener(self) -> Listener {
+  if @at is some(place) { return Listener { from: place, to: place } }
+  Listener { from: @from else 0, to: @to else 100 }
+}
 
 type SameFile {}
 
@@ -33,10 +42,16 @@ fn is_one_file(one: Path, other: Path) -> Bool {
 }
 
 fn run(options: Options) {
-  // Only a night that the composer accepted is drawn, sounded or reported.
-  claim before cloth.svg(drawn) { composer.compose returned drawn }
-  claim before sound.record(sounded, _) { composer.compose returned sounded }
-  claim before report.text(reported) { composer.compose returned reported }
+  // Only a night that the composer accepted, on a passage that it accepted, is drawn, sounded or
+  // reported.
+  claim before composer.listen(played, _) { composer.compose returned played }
+  claim before cloth.svg(drawn) { composer.listen returned drawn }
+  claim before sound.record(sounded, _) { composer.listen returned sounded }
+  claim before report.text(reported) { composer.listen returned reported }
+
+  // Nothing is saved for a passage that's refused.
+  claim before io.save(_, _) { composer.listen returned _ }
+  claim before io.save_with(_, _, _) { composer.listen returned _ }
 
   // No file is replaced until each pair of the three has been found to be apart.
   claim before io.save(_, _) {
@@ -55,7 +70,7 @@ fn run(options: Options) {
   check_apart(options.birth, options.wav)
   check_apart(options.birth, options.svg)
   check_apart(options.svg, options.wav)
-  night = composer.compose(notation.parse(text))
+  night = composer.listen(composer.compose(notation.parse(text)), options.listener())
   if options.svg is some(file) { io.save(file.path(), cloth.svg(night)) }
 
   // Two new names may only now turn out to be one, as on a disk that ignores case.
@@ -89,6 +104,8 @@ fn main() -> u8 {
         complain(1, place + mistake.message)
       }
       composer.Refusal(refusal) => complain(1, explain(refusal))
+      composer.HeardOffBend(_) =>
+        complain(1, "on this passage the name would be heard away from the bend")
       SameFile(_) => complain(2, "the birth and each output need a file of their own")
       io.Error(reason) => complain(2, "{reason}")
     }

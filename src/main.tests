@@ -77,3 +77,94 @@ test "a sound that's already there survives being named as both outputs" with sc
     expect is_kept
   })
 }
+
+fn rains_ending(last_line: Str) -> CommandResult {
+  CommandResult { stdout: "{rains_report.cut_text("The drift takes").0}{last_line}\n" }
+}
+
+test "a passage changes only the report's last line" with scenarios {
+  with_tool(() => {
+    expect run_command("rains.birth --from 0 --to 100") == CommandResult { stdout: rains_report }
+    expect run_command("rains.birth --at 50") == rains_ending(
+      "The boat is moored at 50 for 1:33. The name is heard 24 times, from 0:00 to 1:29."
+    )
+    expect run_command("rains.birth --from 20 --to 20 --svg moored.svg")
+      == rains_ending("The boat is moored at 20 for 1:33. The name is not heard.")
+    expect run_command("rains.birth --from 80 --to 45") == rains_ending(
+      "The boat goes from 80 to 45 in 1:33. The name is heard 13 times, from 0:42 to 1:29."
+    )
+    expect run_command("rains.birth --to 39") == rains_ending(
+      "The boat goes from 0 to 39 in 1:33. The name is heard once, from 1:27 to 1:29."
+    )
+    expect run_command("rains.birth --from 100")
+      == rains_ending("The boat is moored at 100 for 1:33. The name is not heard.")
+  })
+}
+
+const wrong_options: List<Text> = [
+  "--at 50 --to 50",
+  "--from 0 --at 0",
+  "--at 101",
+  "--from -1",
+  "--to 33.5",
+  "--to bend",
+  "--at=",
+  "--at",
+]
+
+test "a wrong choice exits with 2, and saves nothing" with scenarios {
+  with_tool(() => {
+    for options in wrong_options {
+      ended = run_command("rains.birth --svg cloth --wav sound {options}")
+      expect ended.exit_code == 2 and ended.stdout == ""
+      expect scenarios.read_file("cloth") is none and scenarios.read_file_bytes("sound") is none
+    }
+  })
+}
+
+// Going upstream, the boat squeezes this praise into the name.
+const wide = """
+  name Ni Nimo = H . . . . . . H L
+  pulse 100
+  river 1500
+  praise far = H . . . . . . L
+  praise late = . . . . . . . . . . . . . . H
+  indigo far
+  ochre late
+  """
+
+test "a passage that would hear the name away from the bend is refused" with scenarios {
+  with_tool(() => {
+    scenarios.write_file("wide", wide)
+    downstream = run_command("wide --from 0 --to 100")
+    expect downstream.exit_code == 0
+    expect downstream.stdout.ends_with(
+      "\nThe drift takes 2:04. The name is heard 7 times, from 0:46 to 1:17.\n"
+    )
+
+    message = "drums: on this passage the name would be heard away from the bend\n"
+    expect run_command("wide --from 100 --to 0 --svg cloth --wav sound")
+      == CommandResult { exit_code: 1, stderr: message }
+    expect scenarios.read_file("cloth") is none and scenarios.read_file_bytes("sound") is none
+  })
+}
+
+// Only a moving boat would hear this name in the praise.
+const given_away_adrift = """
+  pulse 100
+  river 1500
+  name Ni = H......L/
+  praise a = .H................/
+  praise b = ................L
+  indigo b
+  ochre a
+  """
+
+test "a birth that's refused is refused to every listener" with scenarios {
+  with_tool(() => {
+    scenarios.write_file("plain", given_away_adrift)
+    message = "drums: found no way to hide this name among this praise: try a longer name\n"
+    expect run_command("plain {each("--from 0", "--at 50")}")
+      == CommandResult { exit_code: 1, stderr: message }
+  })
+}
