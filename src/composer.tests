@@ -1,4 +1,4 @@
-import ./birth { spell }
+import ./birth { Drummer, spell }
 import ./notation
 import ./samples { AnyBirth, composed }
 
@@ -98,4 +98,29 @@ test "a long name is accepted, whatever its praise and its river" (any_birth: An
   name = notation.parse("name Ni = HL/\\LH.\\/HHL/L\npraise p = .\nindigo p\nochre p").name
   written = Birth { ..any_birth.written(), name }
   expect compose(written).score.birth == written
+}
+
+test "every listener hears the same playing, and the name only at the bend" (
+  any_birth: AnyBirth,
+  boat: Listener,
+) {
+  played = compose(any_birth.written()) catch _ { return }
+  night = listen(played, boat) catch _ {
+    expect boat.only is none and not boat.is_whole_drift()
+    return
+  }
+
+  expect night.length_ms == played.length_ms
+  for drummer in Drummer.all {
+    heard = night.arrivals.filter(arrival => arrival.drummer == drummer).map(each => each.stroke)
+    if boat.only is some(lone) and lone != drummer {
+      expect heard.is_empty()
+    } else {
+      expect heard == birth.strokes_of(played.score.part(drummer))
+    }
+  }
+
+  for start_ms in ear.sayings(night.score.birth, night.arrivals) {
+    expect 0.29 < night.progress(start_ms) < 0.71  // A saying lasts less than 1/24 of the night.
+  }
 }

@@ -30,9 +30,14 @@ pub type Drift {
   // Nothing arrives that wasn't played, and no stroke changes on the way.
   claim every arrival in @arrivals { was_played(@score, arrival) }
 
-  // Each stroke that's played arrives exactly once.
-  claim arrive_once(@score.indigo, :indigo, @arrivals)
-  claim arrive_once(@score.ochre, :ochre, @arrivals)
+  // Each stroke that's played arrives exactly once, unless only the other drum is listened to.
+  claim @listener.only is some(:ochre) or arrive_once(@score.indigo, :indigo, @arrivals)
+  claim @listener.only is some(:indigo) or arrive_once(@score.ochre, :ochre, @arrivals)
+
+  // Nothing arrives from a drum that's left out.
+  claim if @listener.only is some(lone) {
+    every arrival in @arrivals { arrival.drummer == lone }
+  }
 
 pub spec fn was_played(score: Score, arrival: Arrival) -> Bool {
   part = if arrival.drummer is :indigo { score.indigo } else { score.ochre }
@@ -78,8 +83,13 @@ fn arrivals_from(
   length_ms: Int,
 ) -> List<Arrival> {
   claim every arrival in result { arrival.drummer == drummer and was_played(score, arrival) }
-  claim arrive_once(score.part(drummer), drummer, result)
+  claim if listener.hears(drummer) {
+    arrive_once(score.part(drummer), drummer, result)
+  } else {
+    result.size == 0
+  }
 
+  if not listener.hears(drummer) { return [] }
   part = score.part(drummer)
   var arrivals = List<Arrival>()
   for pulse, mark in part {

@@ -143,6 +143,17 @@ test "one drum alone never says the name" (any_birth: AnyBirth, drummer: Drummer
   expect sayings(night.score.birth, alone).is_empty()
 }
 
+test "one drum never says the name, on any passage or moored at the bend" (
+  any_birth: AnyBirth,
+  boat: Listener,
+  only: Drummer,
+) {
+  parts = any_birth.composed() else return
+  for alone in [Listener { ..boat, only }, Listener { from: 50, to: 50, only }] {
+    expect sayings(parts.birth, Drift(parts, alone).arrivals).is_empty()
+  }
+}
+
 test "if sound took no time, there would be no name" (any_birth: AnyBirth) {
   night = Drift(any_birth.composed() else return)
   at_once = night.arrivals.map(arrival => {

@@ -1,13 +1,19 @@
 // What the listener chooses. The drummers know none of it.
+import ./birth { Drummer }
 
 // Hundredths of the way from indigo's landing to ochre's, by the time that the current takes.
 pub type PlaceNumber = Int where 0 <= it <= 100
 
 // The boat passes evenly through the places between its ends, and takes all night to do it.
-pub data Listener { from: PlaceNumber = 0, to: PlaceNumber = 100 }
+pub data Listener {
+  from: PlaceNumber = 0,
+  to: PlaceNumber = 100,
+  only: Drummer? = none,  // Both drums are heard if it's none.
+}
 
 pub fn Listener.is_whole_drift(self) -> Bool { @from == 0 and @to == 100 }
 pub fn Listener.is_moored(self) -> Bool { @from == @to }
+pub fn Listener.hears(self, drummer: Drummer) -> Bool { @only is none or @only == drummer }
 
 // Where the boat is at this time of a night, from 0 at indigo's landing to 1 at ochre's.
 pub fn Listener.progress(self, time_ms: Int, length_ms: Int) -> F64 {

@@ -2,6 +2,7 @@
 import cli
 import io
 import system
+import ./birth { Drummer }
 import ./cloth
 import ./composer
 import ./listener { Listener, PlaceNumber }
@@ -17,13 +18,14 @@ data Options {
   from: PlaceNumber?,  // start at this place, or else at 0, indigo's landing
   to: PlaceNumber?,    // end at this place, or else at 100, ochre's landing
   at: PlaceNumber?,    // moor at this place all night; the bend is around 50
+  only: Drummer?,      // leave the other drum out of the sound and the cloth
 } where at is none or (from is none and to is none), "--at can't go with --from or --to"
 
-Options is cli.Cli { birth as "BIRTH" }
+Options is cli.Cli { birth as "BIRTH", only as "--only" }
 
 fn Options.listener(self) -> Listener {
-  if @at is some(place) { return Listener { from: place, to: place } }
-  Listener { from: @from else 0, to: @to else 100 }
+  if @at is some(place) { return Listener { from: place, to: place, only: @only } }
+  Listener { from: @from else 0, to: @to else 100, only: @only }
 }
 
 type SameFile {}

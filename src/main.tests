@@ -2,6 +2,7 @@
 import server/scenarios { CommandResult, run_command }
 
 const rains: [u8] = embed "../births/rains.birth"
+const harvest: [u8] = embed "../births/harvest.birth"
 
 fn with_tool(scene: fn()) {
   scenarios.run(main, autostart: false, () => {
@@ -110,6 +111,9 @@ const wrong_options: List<Text> = [
   "--to bend",
   "--at=",
   "--at",
+  "--only both",
+  "--only Indigo",
+  "--only",
 ]
 
 test "a wrong choice exits with 2, and saves nothing" with scenarios {
@@ -149,6 +153,22 @@ test "a passage that would hear the name away from the bend is refused" with sce
   })
 }
 
+test "one drum can be heard alone on any passage, and lacks the name" with scenarios {
+  with_tool(() => {
+    expect run_command("rains.birth --only indigo")
+      == rains_ending("The drift takes 1:33. Only indigo is heard. The name is not heard.")
+
+    scenarios.write_file("harvest", harvest)
+    moored = run_command("harvest --at 50 --only ochre --svg ochre.svg").stdout
+    expect moored.ends_with(
+      "\nThe boat is moored at 50 for 1:00. Only ochre is heard. The name is not heard.\n"
+    )
+
+    scenarios.write_file("wide", wide)
+    expect run_command("wide --from 100 --to 0 --only indigo").exit_code == 0
+  })
+}
+
 // Only a moving boat would hear this name in the praise.
 const given_away_adrift = """
   pulse 100
@@ -164,7 +184,7 @@ test "a birth that's refused is refused to every listener" with scenarios {
   with_tool(() => {
     scenarios.write_file("plain", given_away_adrift)
     message = "drums: found no way to hide this name among this praise: try a longer name\n"
-    expect run_command("plain {each("--from 0", "--at 50")}")
+    expect run_command("plain {each("--from 0", "--at 50", "--only ochre")}")
       == CommandResult { exit_code: 1, stderr: message }
   })
 }

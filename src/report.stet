@@ -10,6 +10,7 @@ pub fn text(night: Drift) -> Text {
   parts = night.score
   written = parts.birth
   wait_ms = parts.played_ms(:ochre, 0) - parts.played_ms(:indigo, 0)
+  lone_drum = if night.listener.only is some(lone) { "Only {lone.name} is heard. " } else { "" }
   """
     {written.title}
     {written.name.label} = {spell(written.name.marks)}
@@ -19,7 +20,7 @@ pub fn text(night: Drift) -> Text {
     {"the bend".pad_end(margin)}  {spell(parts.name)}
 
     The drums are {written.span} m apart, with a pulse of {written.pulse} ms. Ochre begins {wait_ms} ms after indigo.
-    {passage(night)} {when_heard(night)}
+    {passage(night)} {lone_drum}{when_heard(night)}
     """
 }
 

@@ -1,4 +1,5 @@
 import ./cloth
+import ./listener { Listener, PlaceNumber }
 import ./printed
 import ./samples
 
@@ -47,7 +48,7 @@ fn read_strokes(picture: Str, pulse_ms: Int) -> List<Arrival> {
 
 test "the sound is the cloth played back: each mark's stroke, on its dye's drum" {
   set_time_limit(120s)
-  night = Drift(samples.composed("""
+  parts = samples.composed("""
     pulse 100
     river 300
     name Ni = HL/
@@ -55,8 +56,12 @@ test "the sound is the cloth played back: each mark's stroke, on its dye's drum"
     praise b = H./.\\/LH
     indigo a b
     ochre b b a
-    """))
+    """)
 
+  night = Drift(
+    parts,
+    each(Listener {}, Listener { from: 90, to: 0 }, Listener { from: 0, to: 0, only: :ochre }),
+  )
   strokes = read_strokes(cloth.svg(night), 100)
   var frames = List.filled(night.length_ms * samples_per_ms, silence), kinds = 0
   for (drummer, stroke, is_open), alike in strokes.group_by(
@@ -69,7 +74,8 @@ test "the sound is the cloth played back: each mark's stroke, on its dye's drum"
     }
   }
 
-  expect kinds == 16  // Both drums have every stroke, open and damped.
+  // Each drum has every stroke, open and damped.
+  expect kinds == if night.listener.only is none { 16 } else { 8 }
 
   var saved = List<u8>(), air = Ambience(night.length_ms)
   record(night, bytes => saved.extend(bytes))
@@ -94,4 +100,17 @@ test "indigo fades away on the left while ochre grows on the right" {
 test "at the bend both drums are equally loud, and in the middle" {
   heard = crossing_at(Drift(samples.rains()), each(Drummer.all), 50)
   expect (heard.left - 0.2546).abs() < 0.001 and (heard.right - 0.2546).abs() < 0.001
+}
+
+test "at each place a drum has one loudness and one side, however the boat came there" (
+  at: PlaceNumber,
+  drummer: Drummer,
+) {
+  parts = samples.rains()
+  adrift = crossing_at(Drift(parts), drummer, at)
+  moored = crossing_at(Drift(parts, Listener { from: at, to: at, only: drummer }), drummer, 7)
+  upstream = crossing_at(Drift(parts, Listener { from: 100, to: 0 }), drummer, 100 - at)
+  for heard in [moored, upstream] {
+    expect (heard.left - adrift.left).abs() < 0.0001 and (heard.right - adrift.right).abs() < 0.0001
+  }
 }
