@@ -6,12 +6,14 @@ import ./birth { Drummer, Stroke }
 import ./drift { Drift }
 import ./ground { Ground, selvedge }
 import ./layout { Layout, Point, width }
+import ./listener { Listener }
 import ./motif { cotton, dye, number }
 import ./report
 import ./river { Place, mid_bend }
 
 const panel_width = 1100.0
-const map_span = 760.0  // Between the drums on the map.
+const map_span = 760.0    // Between the drums on the map.
+const arrow_spacing = 16  // In places, which are closest together in the bend.
 
 pub fn print(night: Drift, page: Layout, colours: Ground) -> Html {
   """
@@ -46,11 +48,28 @@ fn selvedges(night: Drift, page: Layout) -> List<Html> {
 }
 
 fn head(night: Drift, colours: Ground) -> Html {
+  choices = describe(night.listener)
+  third_line: Html = if choices.is_empty() { "" } else { line(choices, 160.0, 24.0) }
+  lift = if choices.is_empty() { 0.0 } else { 22.0 }
   """
     {panel(colours, 200.0)}
-    {line(night.score.birth.title, 104.0, 52.0)}
-    {line("drummed from two villages, {night.score.birth.span} metres apart", 150.0, 24.0)}
+    {line(night.score.birth.title, 104.0 - lift, 52.0)}
+    {line("drummed from two villages, {night.score.birth.span} metres apart", 150.0 - lift, 24.0)}{third_line}
     """
+}
+
+// It's empty for the whole drift with both drums.
+fn describe(boat: Listener) -> Text {
+  var choices = List<Text>()
+  if boat.is_moored() {
+    choices.push("the boat is moored at {boat.from}")
+  } else if not boat.is_whole_drift() {
+    way = if boat.from < boat.to { "downstream" } else { "upstream" }
+    choices.push("the boat goes {way} from {boat.from} to {boat.to}")
+  }
+
+  if boat.only is some(lone) { choices.push("only {lone.name} is heard") }
+  choices.join(", and ")
 }
 
 fn foot(night: Drift, colours: Ground) -> Html {
@@ -87,13 +106,7 @@ fn ems(c: Char) -> F64 {
 
 fn map(night: Drift, colours: Ground) -> Html {
   water = night.score.water()
-  course = List
-    .filled_by(101, step => {
-      at = on_map(night, water.boat(F64(step) / 100.0))
-      "{number(at.x)},{number(at.y)}"
-    })
-    .join(" ")
-
+  course = stretch(night, 0, 100)
   bend = on_map(night, water.boat(mid_bend))
   villages = Drummer.all.map(drummer => village(drummer, on_map(night, water.drum(drummer))))
   """
@@ -103,8 +116,56 @@ fn map(night: Drift, colours: Ground) -> Html {
     </g>
     <circle cx='{number(bend.x)}' r='44' fill='none' stroke='{colours.deep}' stroke-width='5'/>
     <text x='{number(bend.x - 56.0)}' y='7' font-size='22' text-anchor='end'>the bend, where the name is heard</text>
-    {villages}
+    {villages}{passage(night, colours)}
     """
+}
+
+// An anchor at the mooring, or arrows along the stretch that's travelled. Ochre's name is close
+// to the bank, so these keep within 16 of the middle of the river.
+fn passage(night: Drift, colours: Ground) -> Html {
+  boat = night.listener
+  if boat.is_whole_drift() { return "" }
+
+  start = pair(on_river(night, F64(boat.from)))
+  if boat.is_moored() {
+    return """
+      <g id='mooring' transform='translate({start})' stroke='{colours.deep}' stroke-width='2.5' stroke-linecap='round'><circle r='14.5' fill='{cotton}'/><path d='M0-9V9M-4-5H4M-8 2Q-7 8 0 9 7 8 8 2' fill='none'/></g>
+      """
+  }
+
+  travelled = stretch(night, boat.from, boat.to)
+  way = (boat.to - boat.from).sign()
+  arrows = List.filled_by(max((boat.to - boat.from).abs() / arrow_spacing, 1), nth => {
+    arrow(night, boat.to - way * nth * arrow_spacing, way)
+  })
+
+  """
+    <g id='passage' fill='{cotton}' stroke-linecap='round'>
+    <polyline points='{travelled}' fill='none' stroke='{colours.deep}' stroke-width='32'/>
+    <polyline points='{travelled}' fill='none' stroke='{cotton}' stroke-width='4'/>
+    <circle transform='translate({start})' r='5'/>{arrows}
+    </g>
+    """
+}
+
+// It points downstream if `way` is 1, and upstream if it's -1.
+fn arrow(night: Drift, place: Int, way: Int) -> Html {
+  at = on_river(night, F64(place))
+  astern = on_river(night, F64(place) - 0.5 * F64(way))
+  heading = (at.y - astern.y).atan2(at.x - astern.x).to_degrees()
+  "<path transform='translate({pair(at)}) rotate({number(heading)})' d='M14 0-9 11-6 0-9-11Z'/>"
+}
+
+// The points of a line along the river, through each place from one to another.
+fn stretch(night: Drift, from: Int, to: Int) -> Text {
+  places = List.filled_by((to - from).abs() + 1, step => from + step * (to - from).sign())
+  places.map(place => pair(on_river(night, F64(place)))).join(" ")
+}
+
+fn pair(at: Point) -> Text { "{number(at.x)},{number(at.y)}" }
+
+fn on_river(night: Drift, place: F64) -> Point {
+  on_map(night, night.score.water().boat(place / 100.0))
 }
 
 // The map is squeezed from top to bottom to fit the panel.
