@@ -15,7 +15,7 @@ pub fn svg(night: Drift) -> Text {
   fine = motif.fineness(page.pulse_width)
   size = "{number(width)} {number(page.height())}"
   picture: Html = """
-    <svg xmlns='http://www.w3.org/2000/svg' viewBox='0 0 {size}' stroke-linejoin='round'>
+    <svg xmlns='http://www.w3.org/2000/svg' viewBox='0 0 {size}' stroke-linejoin='round' color='transparent'>
     <title>{night.score.birth.title}</title>
     <defs>
     {colours.patterns()}
@@ -26,6 +26,7 @@ pub fn svg(night: Drift) -> Text {
     <g fill='{cotton}' stroke='{cotton}' stroke-width='{number(10.0 * fine)}'><use href='#indigo'/><use href='#ochre'/></g>
     {plate(night, page, :indigo)}
     {plate(night, page, :ochre)}
+    {overprints()}
     {colours.finish(page, ground.seed_of(name))}
     </svg>
 
@@ -59,7 +60,20 @@ fn shapes(night: Drift, page: Layout) -> List<Html> {
   all
 }
 
-// Where the plates overlap, one dye shows through the other, so that no mark hides another.
+// Wherever both plates print, this lays a third colour over them, and puts back both strokes' signs
+// but not their dots. Each sign is edged in its own dye, so that it can be read through the other.
+fn overprints() -> Html {
+  """
+    <mask id='in-indigo' style='mask-type: alpha'><use href='#indigo' fill='#fff' stroke-opacity='0'/></mask>
+    <mask id='in-ochre' style='mask-type: alpha'><use href='#ochre' fill='#fff' stroke-opacity='0'/></mask>
+    <g mask='url(#in-indigo)' pointer-events='none'><g mask='url(#in-ochre)' stroke-opacity='0'>
+    <use href='#indigo' fill='{motif.both_dyes}'/>
+    <use href='#ochre' fill='none' color='{motif.sign_edge(:ochre)}'/>
+    <use href='#indigo' fill-opacity='0' color='{motif.sign_edge(:indigo)}'/>
+    </g></g>
+    """
+}
+
 fn plate(night: Drift, page: Layout, drummer: Drummer) -> Html {
   own = night.arrivals.filter(arrival => arrival.drummer == drummer)
   marks = own.map(arrival => mark(night, page, arrival))

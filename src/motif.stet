@@ -14,6 +14,14 @@ pub table dye(drummer: Drummer) -> Str {
   :ochre  => "#e59a0c"
 }
 
+pub const both_dyes = "#6f9c48"  // Indigo and ochre make green.
+
+// What a sign is edged with in an overprint. Ochre itself would be too faint against the cotton.
+pub table sign_edge(drummer: Drummer) -> Literal {
+  :indigo => "#1b3494"
+  :ochre  => "#9a5a00"
+}
+
 const fish_half_height = 58.0
 const nose_pulses = 2.0  // How far the fish reaches ahead of the name's first stroke.
 const body_pulses = 1.0  // How far its body reaches past the last one.
@@ -24,7 +32,8 @@ pub fn number(value: F64) -> Text { value.to_fixed(1) }
 // Lines and signs shrink when a long round leaves little room for each pulse.
 pub fn fineness(pulse_width: F64) -> F64 { min(pulse_width / 42.0, 1.0) }
 
-// A diamond for high, a ring for low, and a bar that slopes as the bend does.
+// A diamond for high, a ring for low, and a bar that slopes as the bend does. It's edged in the
+// current colour, which is transparent except in an overprint.
 pub fn sign(stroke: Stroke, x: F64, y: F64, size: F64) -> Html {
   outline = match stroke {
     :high => "M0-12 8 0 0 12-8 0Z"
@@ -34,7 +43,7 @@ pub fn sign(stroke: Stroke, x: F64, y: F64, size: F64) -> Html {
   }
 
   place = "translate({number(x)} {number(y)}) scale({size.to_fixed(3)})"
-  "<path d='{outline}' transform='{place}' fill='{cotton}' stroke='none'/>"
+  "<path d='{outline}' transform='{place}' fill='{cotton}' stroke='currentColor' stroke-opacity='1' stroke-width='1.2'/>"
 }
 
 // Indigo's leaves grow up from the line of the row, and ochre's hang down from it.
