@@ -106,11 +106,11 @@ test "at each place a drum has one loudness and one side, however the boat came 
   at: PlaceNumber,
   drummer: Drummer,
 ) {
-  parts = samples.rains()
+  parts = samples.composed("river 666\nname Ni = HL/H\npraise p = LL\nindigo p\nochre p")
+  expect Drift(parts).length_ms % 100 == 0  // So a moving boat is at each place on a millisecond.
+
   adrift = crossing_at(Drift(parts), drummer, at)
   moored = crossing_at(Drift(parts, Listener { from: at, to: at, only: drummer }), drummer, 7)
   upstream = crossing_at(Drift(parts, Listener { from: 100, to: 0 }), drummer, 100 - at)
-  for heard in [moored, upstream] {
-    expect (heard.left - adrift.left).abs() < 0.0001 and (heard.right - adrift.right).abs() < 0.0001
-  }
+  expect moored == adrift and upstream == adrift
 }
