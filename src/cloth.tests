@@ -118,6 +118,18 @@ test "as printed, the slices join into a fish all through the bend, and nowhere 
   expect_fish_only_at_bend(Drift(any_birth.composed() else return))
 }
 
+test "on any passage, a whole fish takes both dyes and is near the bend" (
+  any_birth: AnyBirth,
+  boat: Listener,
+) {
+  night = Drift(any_birth.composed() else return, boat)
+  gap = 0.2 * 1080.0 / F64(night.score.round_size)
+  for fish in printed.whole_fish(printed.marks(svg(night)), gap) {
+    expect Drummer.all.all(drummer => fish.any(mark => mark.drummer == drummer))
+    expect fish.any(mark => 0.3 < night.progress(mark.time_ms()) < 0.7)
+  }
+}
+
 test "a long night has its fish at the bend, at every extreme" {
   water = "pulse {each(100, 250)}\nriver {each(300, 1500)}"
   expect_fish_only_at_bend(

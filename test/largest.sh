@@ -10,6 +10,8 @@ night() {
 night 9000 > night.birth
 "$PROGRAM" night.birth --svg night.svg > out
 grep -q 'The drift takes 360:0' out
+"$PROGRAM" night.birth --at 62 --svg night.svg > out
+grep -q 'The name is heard 9000 times' out
 night 9001 > over.birth
 "$PROGRAM" over.birth 2> err && exit 1
 grep -q 'over six hours' err

@@ -26,12 +26,12 @@ ochre hush every
 Mark = collections.namedtuple("Mark", "ms drum symbol is_praise")
 
 
-def read_mono(path):
+def read_mono(path, drums):
     with wave.open(path) as file:
         assert (file.getnchannels(), file.getsampwidth(), file.getframerate()) == (2, 2, 48000)
         assert os.path.getsize(path) == 44 + 4 * file.getnframes()
         samples = array.array("h", file.readframes(file.getnframes()))
-    assert 8000 < max(map(abs, samples)) < 30000, "too quiet, or close to clipping"
+    assert 4000 * drums < max(map(abs, samples)) < 30000, "too quiet, or close to clipping"
     return [left + right for left, right in zip(samples[::2], samples[1::2])]
 
 
@@ -109,15 +109,11 @@ def read_marks(path):
     return sorted(marks)
 
 
-births = sorted(glob.glob(os.path.join(os.path.dirname(__file__), "../births/*.birth")))
-assert births
-with open("turns.birth", "w") as file:
-    file.write(TAKING_TURNS)
-
-for birth in births + ["turns.birth"]:
-    command = [os.environ["PROGRAM"], birth, "--wav", "night.wav", "--svg", "cloth.svg"]
+def listen(birth, options=""):
+    """Checks that the cloth has just the strokes that are in the sound, and finds the name among them."""
+    command = [os.environ["PROGRAM"], birth, "--wav", "night.wav", "--svg", "cloth.svg", *options.split()]
     report = subprocess.run(command, check=True, capture_output=True, text=True).stdout
-    sound = read_mono("night.wav")
+    sound = read_mono("night.wav", drums=1 if "--only" in options else 2)
     onsets = find_onsets(sound)
     marks = read_marks("cloth.svg")
     printed = [mark.ms for mark in marks]
@@ -130,10 +126,28 @@ for birth in births + ["turns.birth"]:
     with open(birth) as file:
         name = re.search(r"^name .*= (.*)", file.read(), re.M)[1].split()
     pulse = int(re.search(r"pulse of (\d+)", report)[1])
-    sayings = find_sayings(sound, onsets, name, pulse)
+    return report, sound, marks, pulse, find_sayings(sound, onsets, name, pulse)
+
+
+births = sorted(glob.glob(os.path.join(os.path.dirname(__file__), "../births/*.birth")))
+assert births
+with open("turns.birth", "w") as file:
+    file.write(TAKING_TURNS)
+
+for birth in births + ["turns.birth"]:
+    report, sound, marks, pulse, sayings = listen(birth)
     assert len(sayings) >= 6 and f"is heard {len(sayings)} times" in report, (birth, sayings)
     assert all(0.3 < ms * PER_MS / len(sound) < 0.7 for ms in sayings), (birth, sayings)
 
     checked = check_strokes(sound, marks, pulse)
     praise_kinds = {(mark.drum, mark.symbol, is_open) for mark, is_open in checked if mark.is_praise}
     assert len(praise_kinds) >= (16 if birth == "turns.birth" else 4), (birth, praise_kinds)
+
+for options, times_said, drums in [
+    ("--at 38", 24, {"indigo", "ochre"}),
+    ("--from 30 --to 0", 0, {"indigo", "ochre"}),
+    ("--at 50 --only ochre", 0, {"ochre"}),
+]:
+    _, sound, marks, pulse, sayings = listen(os.path.join(os.path.dirname(births[0]), "harvest.birth"), options)
+    assert len(sayings) == times_said and {mark.drum for mark in marks} == drums, (options, sayings)
+    check_strokes(sound, marks, pulse)
