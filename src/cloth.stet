@@ -26,7 +26,7 @@ pub fn svg(night: Drift) -> Text {
     <g fill='{cotton}' stroke='{cotton}' stroke-width='{number(10.0 * fine)}'><use href='#indigo'/><use href='#ochre'/></g>
     {plate(night, page, :indigo)}
     {plate(night, page, :ochre)}
-    {overprints()}
+    {overprints(page)}
     {colours.finish(page, ground.seed_of(name))}
     </svg>
 
@@ -62,12 +62,13 @@ fn shapes(night: Drift, page: Layout) -> List<Html> {
 
 // Wherever both plates print, this lays a third colour over them, and puts back both strokes' signs
 // but not their dots. Each sign is edged in its own dye, so that it can be read through the other.
-fn overprints() -> Html {
+fn overprints(page: Layout) -> Html {
   """
     <mask id='in-indigo' style='mask-type: alpha'><use href='#indigo' fill='#fff' stroke-opacity='0'/></mask>
     <mask id='in-ochre' style='mask-type: alpha'><use href='#ochre' fill='#fff' stroke-opacity='0'/></mask>
     <g mask='url(#in-indigo)' pointer-events='none'><g mask='url(#in-ochre)' stroke-opacity='0'>
-    <use href='#indigo' fill='{motif.both_dyes}'/>
+    <rect width='{width}' height='{page.height()}' fill='{motif.both_dyes}'/>
+    <use href='#indigo' fill='none'/>
     <use href='#ochre' fill='none' color='{motif.sign_edge(:ochre)}'/>
     <use href='#indigo' fill-opacity='0' color='{motif.sign_edge(:indigo)}'/>
     </g></g>
