@@ -100,11 +100,7 @@ test "a long name is accepted, whatever its praise and its river" (any_birth: An
   expect compose(written).score.birth == written
 }
 
-test "every listener hears the same playing, and the name only at the bend" (
-  any_birth: AnyBirth,
-  boat: Listener,
-) {
-  played = compose(any_birth.written()) catch _ { return }
+fn expect_same_playing(played: Drift, boat: Listener) {
   night = listen(played, boat) catch _ {
     expect boat.only is none and not boat.is_whole_drift()
     return
@@ -122,5 +118,21 @@ test "every listener hears the same playing, and the name only at the bend" (
 
   for start_ms in ear.sayings(night.score.birth, night.arrivals) {
     expect 0.29 < night.progress(start_ms) < 0.71  // A saying lasts less than 1/24 of the night.
+  }
+}
+
+test "every listener hears the same playing, and the name only at the bend" (
+  any_birth: AnyBirth,
+  boat: Listener,
+) {
+  played = compose(any_birth.written()) catch _ { return }
+  expect_same_playing(played, boat)
+}
+
+test "that holds for a birth that gives its name away on some passages" {
+  played = compose(notation.parse(samples.wide))
+  only: Drummer? = each(none, :indigo, :ochre)
+  for from in 0..=100 by 5 {
+    for to in 0..=100 by 5 { expect_same_playing(played, Listener { from, to, only }) }
   }
 }

@@ -1,5 +1,6 @@
 // These tests run the real main on a simulated machine.
 import server/scenarios { CommandResult, run_command }
+import ./samples
 
 const rains: [u8] = embed "../births/rains.birth"
 const harvest: [u8] = embed "../births/harvest.birth"
@@ -126,20 +127,9 @@ test "a wrong choice exits with 2, and saves nothing" with scenarios {
   })
 }
 
-// Going upstream, the boat squeezes this praise into the name.
-const wide = """
-  name Ni Nimo = H . . . . . . H L
-  pulse 100
-  river 1500
-  praise far = H . . . . . . L
-  praise late = . . . . . . . . . . . . . . H
-  indigo far
-  ochre late
-  """
-
 test "a passage that would hear the name away from the bend is refused" with scenarios {
   with_tool(() => {
-    scenarios.write_file("wide", wide)
+    scenarios.write_file("wide", samples.wide)
     downstream = run_command("wide --from 0 --to 100")
     expect downstream.exit_code == 0
     expect downstream.stdout.ends_with(
@@ -164,7 +154,7 @@ test "one drum can be heard alone on any passage, and lacks the name" with scena
       "\nThe boat is moored at 50 for 1:00. Only ochre is heard. The name is not heard.\n"
     )
 
-    scenarios.write_file("wide", wide)
+    scenarios.write_file("wide", samples.wide)
     expect run_command("wide --from 100 --to 0 --only indigo").exit_code == 0
   })
 }

@@ -12,6 +12,17 @@ pub fn rains() -> Score {
   composed(rains_text.utf8() else panic("the example is text"))
 }
 
+// A boat going from 100 to 0 would hear this name away from the bend.
+pub const wide = """
+  name Ni Nimo = H . . . . . . H L
+  pulse 100
+  river 1500
+  praise far = H . . . . . . L
+  praise late = . . . . . . . . . . . . . . H
+  indigo far
+  ochre late
+  """
+
 type Few = u32 where 1 <= it <= 4
 type Many = u32 where 24 <= it <= 150
 type Rests = Int where 0 <= it <= 30
