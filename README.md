@@ -16,8 +16,33 @@ left out. `births/harvest.birth` and `births/flood.birth` are two more examples.
   over. Then the current carries you past.
 - **The cloth** reads like a page, with each mark at the moment that you hear it. A stroke of
   praise is a leaf, and a stroke of the name is a slice of a fish. The indigo and ochre slices lie
-  scattered and overprinted, except at the bend, where they make the fish whole. A moon marks the
-  middle of the bend. In a browser, point at a mark to see its time.
+  scattered and overprinted, except at the bend, where they make the fish whole. An overprint is
+  green, with each stroke's sign edged in its own dye. A moon is centred on the rows where the name
+  is heard, if there are any. In a browser, point at a mark to see its time.
+
+The cloth is saved first. If saving the sound then fails, the new cloth stays, beside any older sound.
+
+## Choosing a passage
+
+Places on the river are whole numbers from 0, indigo's landing, to 100, ochre's. Place N is where
+the drifting boat is after N hundredths of the night.
+
+| Option | What it does |
+|-|-|
+| `--from N`, `--to N` | Give the passage's ends, or else 0 and 100. The boat passes evenly through the places between, upstream if need be. Equal ends moor it. |
+| `--at N` | Means `--from N --to N`, and can't go with either. |
+| `--only indigo`, `--only ochre` | Leaves the other drum out of the sound and the cloth, on any passage. |
+
+    tmp/main births/rains.birth --at 50 --wav tmp/name.wav                # learn the name
+    tmp/main births/rains.birth --at 50 --only ochre --wav tmp/ochre.wav  # one drum lacks it
+    tmp/main births/rains.birth --from 80 --to 45 --svg tmp/upstream.svg
+
+Moored anywhere from 38 to 62, with both drums, you hear the name in every round. The cloth's head
+says what you chose, and its map has an anchor at the mooring, or arrows along the stretch travelled.
+
+The drummers don't know who's listening, so their parts, their timing and the night's length never
+change. Rarely, the boat's own speed would make the name out of other strokes, away from the bend.
+That passage is refused with exit code 1, and no report is printed and nothing is saved.
 
 ## Writing a birth
 
@@ -62,23 +87,27 @@ the name's always are, and the others are damped. Only at the bend do the rings 
 
 ## What's proved, and what's tested
 
-**Proved,** for every birth that's accepted. The proofs begin once the notation has been read, and
-end at the list of strokes that reach the boat, from which the sound and the cloth are made.
+**Proved,** for every birth and passage that's accepted. The proofs begin once the notation and the
+options have been read, and end at the list of strokes that reach the boat, from which the sound and
+the cloth are made.
 - Laid side by side, the two parts make exactly the written name in every round, at half speed,
   with each stroke played by one drummer and no other stroke inside it.
 - Each drummer plays all of their praise, in the written order, and starts again if it runs out.
   A round has one phrase after the name, with at least two rests on each side and no other stroke.
 - Each drummer keeps a steady pulse, and the same pulse of both parts reaches the middle of the
   bend in the same millisecond, given the travel times.
-- Every stroke that's played reaches the boat exactly once, as the same stroke from the same drum,
-  and nothing else does. Working out when it arrives is only tested.
+- The listener's choices don't change the parts, their timing or the night's length.
+- Every stroke of a drum that's listened to reaches the boat exactly once, as the same stroke from
+  the same drum, and nothing else does. Working out when it arrives is only tested.
 
-**Checked on every run,** and the name is dealt again or the birth is refused otherwise. It's proved
-that the command only draws, sounds or reports a night that passed.
+**Checked on every run,** and otherwise the name is dealt again, or the birth or the passage is
+refused. It's proved that the command only draws, sounds or reports a night that passed, and saves
+nothing before then.
 - Neither part has the name's strokes one after another, in any rhythm. This check is proved to
   miss none.
-- The moving boat hears the name only at the bend: some of each saying is in the middle third of
-  the drift, with the drums in step to half a pulse. This check is proved to miss no saying, given
+- The name is heard only at the bend, both from 0 to 100 and on the chosen passage: the boat is
+  within places 33⅓ to 66⅔ for some of each saying, with the drums in step to half a pulse. That's
+  judged by the drums that are listened to. This check is proved to miss no saying, given
   the times of arrival. A saying has each gap right to 30 ms, no other stroke in it, and half a pulse
   clear on each side. A stroke that both drums play within 30 ms counts as one. A near miss isn't
   ruled out, such as the name with a different stroke close behind it.
@@ -89,16 +118,20 @@ It's also proved that nothing is saved until the birth and the outputs have been
 different files. Telling whether two names are one file is only tested.
 
 **Only tested:**
-- On generated births, of 24 to about 160 rounds, and on a few longer nights: the boat hears the
-  name in every round of the bend, and at least five times. Read back from the SVG, each arrival
-  has one mark, with its dye, its sign and its time, and the slices join into a fish all through
-  the bend, and only around it.
-- On generated births: a stroke is late by its distance alone. One drum never says the name, and
-  nor would both if sound took no time.
+- On generated births, of 24 to about 160 rounds, and on a few longer nights, from 0 to 100: the
+  boat hears the name in every round of the bend, and at least five times. The slices join into a
+  fish all through the bend. There would be no name if sound took no time.
+- On generated births and passages: a stroke is late by its distance alone, one drum never says the
+  name, and a boat moored from 38 to 62 hears it in every round. Read back from the SVG, each arrival
+  has one mark, with its dye, its sign and its time, and the fish is whole only around the bend.
+- On a few births: a drum has one loudness and one side at each place, and the last stroke rings out.
 - That births which can be hidden are accepted: one long name among generated praise, every name of
   four strokes among one phrase, and the examples.
-- On one birth that has every kind of stroke: the WAV is the cloth played back, sample for sample.
-- On the examples, and a birth whose drummers take turns: `test/listen.py` finds the strokes in the
-  saved WAV, matches their times with the SVG's marks both ways, and picks out the name by its
-  pitches. Where the other drum doesn't cover a stroke, it also hears which drum and stroke it is.
-- Reading the notation, the timbres and the rest of the picture.
+- On one birth that has every kind of stroke, drifting, going upstream and moored with one drum: the
+  WAV is the cloth played back, sample for sample.
+- On the examples, three chosen passages, and a birth whose drummers take turns: `test/listen.py`
+  finds the strokes in the saved WAV, matches their times with the SVG's marks both ways, and picks
+  out the name by its pitches. Where the other drum doesn't cover a stroke, it
+  also hears which drum and stroke it is.
+- Reading the notation and the options, the report, the timbres and the rest of the picture.
+  `slow/overprint.py` looks at one overprint as Chromium draws it.
