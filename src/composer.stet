@@ -20,6 +20,8 @@ pub fn compose(birth: Birth) -> Drift {
       and not secret.plays(result.score.ochre, birth.name.marks)
   }
 
+  // A deal is judged on the whole drift, with both drums.
+  claim if succeeds { result.listener == Listener { from: 0, to: 100, only: none } }
   claim if succeeds { ear.is_said_only_at_bend(result) }
 
   for repeat in birth.indigo + birth.ochre {
