@@ -1,8 +1,9 @@
 # Notes
 
 ## Open questions
-- Should `--only` be refused on a passage that's refused with both drums? It's accepted here, since
-  the ticket allows it "on any passage", and that listener hears no saying.
+- What should become of a share that gives the name away, such as one with every stroke for indigo?
+  The ticket doesn't list it among the mistakes. Rules 1 and 3 forbid playing it, and rule 9 forbids
+  another deal, so the birth is refused here, with exit code 1 and no line number.
 
 ## Rules that must always hold
 1. Neither drummer ever plays the whole name: its strokes one after another, in any rhythm at all.
@@ -15,13 +16,17 @@
 6. The two dyes are in register at the bend, and nowhere else.
 7. Each drummer plays all the praise that I wrote, in my order.
 8. Wherever I listen, and to whichever drum, the drummers play the same strokes at the same times.
+9. Whenever a birth with a share is drummed, each stroke of the name is played by the drummer that I
+   chose, in every round.
 
 ## Other rules
 - A night has 24 rounds, or as many as the longer line of praise. A line that runs out starts again.
 - The bend takes a quarter of the drift, however long the night is.
 - A round is filled out with rests to fit the longest praise, and to outlast the greatest slip.
-- The drummers take turns with the name's strokes. If that gives it away, up to 200 even deals are
-  tried before the birth is refused.
+- Without a share, the drummers take turns with the name's strokes. If that gives it away, up to 200
+  even deals are tried before the birth is refused.
+- A share is the only deal that's tried, and it's judged as any other is. If it gives the name away,
+  the birth is refused to every listener.
 - A stroke rings if its drummer rests on both sides of it, and is damped otherwise.
 - The farther drummer plays harder all night, so that both are equally loud at the bend.
 - The name counts as heard when each gap in it is right to 30 ms, with half a pulse clear on each side.
@@ -31,6 +36,7 @@
   33⅓ to 66⅔ at some time from its first stroke to its last.
 - A deal also gives the name away if a boat going from 0 to 100 would hear it off the bend, even
   once. Any other passage that would hear it there is refused, and the name is never dealt again.
+- `--only` is accepted on a passage that's refused with both drums.
 - The map has both villages and the bend's label, whichever drums are heard.
 - A birth that would be drummed for over six hours is refused, since a WAV file holds little more.
 - The name's label chooses the cloth's ground colour and crackle. A birth always gives the same files.
