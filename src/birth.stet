@@ -28,7 +28,15 @@ pub type Pulse = Int where 100 <= it <= 250
 // Metres between the drums. Any closer, and sound takes too little time to hide a name in.
 pub type Span = Int where 300 <= it <= 1500
 
-pub data Birth { title: Text, name: Phrase, indigo: Line, ochre: Line, pulse: Pulse, span: Span }
+pub data Birth {
+  title: Text,
+  name: Phrase,
+  share: List<Drummer>? = none,  // Who plays each stroke of the name, if the writer has chosen.
+  indigo: Line,
+  ochre: Line,
+  pulse: Pulse,
+  span: Span,
+} where share is none or share?.size == strokes_of(name.marks).size
 
 pub fn Birth.line(self, drummer: Drummer) -> [Repeat] {
   match drummer {

@@ -8,7 +8,7 @@ import ./secret
 
 const deals_to_try = 200
 
-pub type Refusal = name_in_praise(Text) | cannot_hide | too_long
+pub type Refusal = name_in_praise(Text) | cannot_hide | share_cannot_hide | too_long
 pub type HeardOffBend {}
 
 pub fn compose(birth: Birth) -> Drift {
@@ -32,7 +32,9 @@ pub fn compose(birth: Birth) -> Drift {
 
   if score.is_too_long(birth) { fail Refusal.too_long }
 
-  for attempt in 0..deals_to_try {
+  // The writer's share is the only deal there can be, and it has to keep the same rules.
+  deals = if birth.share is none { deals_to_try } else { 1 }
+  for attempt in 0..deals {
     parts = score.arrange(birth, attempt)
     if not parts.keeps_secret() { continue }
 
@@ -42,6 +44,7 @@ pub fn compose(birth: Birth) -> Drift {
     if ear.hears_name_only_at_bend(night) { return night }
   }
 
+  if birth.share is not none { fail Refusal.share_cannot_hide }
   fail Refusal.cannot_hide
 }
 

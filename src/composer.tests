@@ -1,6 +1,6 @@
 import ./birth { Drummer, spell }
 import ./notation
-import ./samples { AnyBirth, composed }
+import ./samples { AnyBirth, composed, with_share }
 
 test "a birth that can't keep its secret is refused" {
   expect composed(
@@ -65,6 +65,23 @@ test "a deal is passed over if the moving boat would hear the name in the praise
   night = compose(notation.parse(far_upstream))
   seconds = ear.sayings(night.score.birth, night.arrivals).map(start_ms => start_ms / 1000)
   expect seconds == [47, 52, 57, 62, 67, 72, 77]
+}
+
+test "a share is refused, and never dealt again, if it gives the name away" {
+  (text, initials) = each(
+    // One drummer has every stroke.
+    ("name Ni = HL/\\H\npraise p = LL\nindigo p\nochre p", each("iiiii", "ooooo")),
+    // Ochre's praise ends with the one stroke that ochre lacks.
+    ("name Ni = HL/\\\npraise p = LL\npraise q = /H\nindigo p\nochre q", "iooo"),
+    // The drums lock again when one has slipped past the other.
+    ("name Ni = HHHH\npraise p = //\nindigo p\nochre p", "ioio"),
+    // Only the moving boat would hear it.
+    (far_upstream[..], "ioi"),
+  )
+
+  written = notation.parse(text)
+  expect compose(written).score.birth == written
+  expect compose(with_share(written, initials)) fails Refusal.share_cannot_hide
 }
 
 test "a birth is refused if no deal keeps the name from the moving boat" {

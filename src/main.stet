@@ -89,6 +89,7 @@ fn explain(refusal: composer.Refusal) -> Text {
     :name_in_praise(label) =>
       "the praise '{label}' has the whole name in it, which no drummer may play"
     :cannot_hide => "found no way to hide this name among this praise: try a longer name"
+    :share_cannot_hide => "with this share one drummer would play the whole name, or it would be heard away from the bend"
     :too_long => "the drums would play for over six hours, which is too long for a WAV file"
   }
 }

@@ -12,6 +12,14 @@ pub fn rains() -> Score {
   composed(rains_text.utf8() else panic("the example is text"))
 }
 
+// Gives a birth a share, which is spelled with an i or an o for each stroke.
+pub fn with_share(written: Birth, initials: Str) -> Birth {
+  Birth {
+    ..written,
+    share: initials.bytes.map(c => if c == 'i' { Drummer.indigo } else { :ochre }),
+  }
+}
+
 // A boat going from 100 to 0 would hear this name away from the bend.
 pub const wide = """
   name Ni Nimo = H . . . . . . H L

@@ -31,7 +31,7 @@ pub type Score {
   claim plays_line(@ochre, @birth.ochre, @name.size, @round_size)
 
 // Returns the parts for one deal of the name, which may give it away. Each attempt has its own
-// deal.
+// deal, unless the birth has a share.
 pub fn arrange(birth: Birth, attempt: Int) -> Score {
   require not is_too_long(birth)
   claim result.birth == birth
@@ -39,7 +39,7 @@ pub fn arrange(birth: Birth, attempt: Int) -> Score {
   name = weave.spoken(birth.name.marks)
   round_size = round_size_for(birth, name.size)
   rounds = rounds_for(birth)
-  dealt = weave.deal(copy name, players(birth.name.marks, attempt))
+  dealt = weave.deal(copy name, players(birth, attempt))
   indigo = weave.part(:indigo, dealt, weave.praise_by_round(birth.indigo, rounds), round_size)
   ochre = weave.part(:ochre, dealt, weave.praise_by_round(birth.ochre, rounds), round_size)
   Score { birth, name, round_size, indigo, ochre }
@@ -106,10 +106,13 @@ fn slip_range(birth: Birth) -> (Int, Int) {
   (water.slip_ms(1.0).floor_div(birth.pulse), water.slip_ms(0.0).ceil_div(birth.pulse))
 }
 
-// Taking turns interlocks best, so that's tried first, each way round. After that the turns are
-// shuffled, which keeps each drummer's share at half.
-fn players(name: [Mark], attempt: Int) -> List<Drummer> {
-  var turns = List.filled_by(birth.strokes_of(name).size, at => Drummer.all[(at + attempt) % 2])
+// Where the writer hasn't chosen, taking turns interlocks best, so that's tried first, each way
+// round. After that the turns are shuffled, which keeps each drummer's share at half.
+fn players(written: Birth, attempt: Int) -> List<Drummer> {
+  if written.share is some(share) { return share }
+
+  strokes = birth.strokes_of(written.name.marks).size
+  var turns = List.filled_by(strokes, at => Drummer.all[(at + attempt) % 2])
   if attempt >= 2 {
     var rng = random.new(attempt)
     rng.shuffle(edit turns)

@@ -1,7 +1,7 @@
 import ./birth { Stroke, spell }
 import ./composer { compose }
 import ./notation
-import ./samples { AnyBirth, composed }
+import ./samples { AnyBirth, composed, with_share }
 
 fn letters(marks: [Mark]) -> Text { spell(marks).replace(" ", "").replace(".", "") }
 
@@ -14,6 +14,12 @@ test "the drummers take turns with the name, and then play their praise" {
   expect spell(rains.indigo[..25]) == `H . . . / . . . . . L . . . . H H . H H L . . . .`
   expect spell(rains.ochre[..25]) == `. . L . . . . . \ . . . H . . L L . / L . L L . .`
   expect (rains.round_size, rains.rounds()) == (25, 24)
+}
+
+test "a share says who plays each stroke, and its rests take no turn" {
+  rains = compose(with_share(samples.rains().birth, "oiioio")).score
+  expect spell(rains.indigo[..25]) == `. . L . / . . . . . L . . . . H H . H H L . . . .`
+  expect spell(rains.ochre[..25]) == `H . . . . . . . \ . . . H . . L L . / L . L L . .`
 }
 
 test "the nearer drummer waits for the other's sound to catch up" {
@@ -72,4 +78,14 @@ test "a name of four strokes is refused only if no even deal hides it" {
   written = notation.parse("name Ni = {name}\npraise p = HH.L\nindigo p\nochre p")
   is_composed = (compose(written).score.round_size == 15) catch _ { false }
   expect is_composed == even_deals.any(deal => can_hide(written, deal))
+}
+
+test "a share of four strokes is refused only if that deal doesn't hide them" {
+  name = List.filled_by(4, _ => each(Stroke.all).symbol).join("")
+  written = notation.parse("name Ni = {name}\npraise p = HH.L\nindigo p\nochre p")
+  for bits in 0..16 {
+    deal = bits.to_radix(2, 4).replace("0", "i").replace("1", "o")
+    is_composed = (compose(with_share(written, deal)).score.round_size == 15) catch _ { false }
+    expect is_composed == can_hide(written, deal)
+  }
 }
