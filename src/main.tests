@@ -3,6 +3,7 @@ import server/scenarios { CommandResult, run_command }
 import ./samples
 
 const rains: [u8] = embed "../births/rains.birth"
+const flood: [u8] = embed "../births/flood.birth"
 const harvest: [u8] = embed "../births/harvest.birth"
 
 fn with_tool(scene: fn()) {
@@ -176,5 +177,134 @@ test "a birth that's refused is refused to every listener" with scenarios {
     message = "drums: found no way to hide this name among this praise: try a longer name\n"
     expect run_command("plain {each("--from 0", "--at 50", "--only ochre")}")
       == CommandResult { exit_code: 1, stderr: message }
+  })
+}
+
+const rains_shared = """
+  A daughter, born in the first rains
+  Nimowei Yaumoni = H L / . \\ L H
+
+  indigo    . . L . / . . . . . L . . . . H H . H H L . . . .  rain x2
+            . . L . / . . . . . L . . . . . H \\ . H H \\ . . .  heron x2
+  ochre     H . . . . . . . \\ . . . H . . L L . / L . L L . .  ferry x3
+            H . . . . . . . \\ . . . H . . . L L H . L L / . .  millet x1
+  the bend  H . L . / . . . \\ . L . H
+
+  The drums are 450 m apart, with a pulse of 150 ms. Ochre begins 331 ms after indigo.
+  The drift takes 1:33. The name is heard 7 times, from 0:34 to 0:59.
+
+  """
+
+const flood_shared = """
+  A child, born after nine floods
+  Momowei Niniyau Moni = L L / . H H \\ . L H
+
+  indigo    L . . . / . . . H . . . \\ . . . L . . . . L L . . L L . . / / . .  waiting x2
+            L . . . / . . . H . . . \\ . . . L . . . . H H L . H H L . \\ L . .  elders x1
+  ochre     . . L . . . . . . . H . . . . . . . H . . . . H H . . H / H . . .  lamp x2
+            . . L . . . . . . . H . . . . . . . H . . L L L . \\ L . L L . . .  hippo x2
+  the bend  L . L . / . . . H . H . \\ . . . L . H
+
+  The drums are 900 m apart, with a pulse of 170 ms. Ochre begins 661 ms after indigo.
+  The drift takes 2:19. The name is heard 7 times, from 0:52 to 1:29.
+
+  """
+
+test "the report's rounds follow a share, below the name or above it" with scenarios {
+  with_tool(() => {
+    scenarios.write_file("rains", concat([rains, "share ochre indigo indigo ochre indigo ochre\n"]))
+    expect run_command("rains --svg rains.svg") == CommandResult { stdout: rains_shared }
+
+    share = "share indigo ochre indigo indigo ochre indigo indigo ochre\n"
+    scenarios.write_file("flood", concat([share, flood]))
+    expect run_command("flood") == CommandResult { stdout: flood_shared }
+  })
+}
+
+const harvest_shared_moored = """
+  A son, born on the threshing floor
+  Weimo Niyau = / L . H \\
+
+  indigo    . . L . . . H . . . . L L H . L L . .  flail x3
+            . . L . . . H . . . . H H \\ . . . . .  chaff x1
+  ochre     / . . . . . . . \\ . . . H H H L . . .  goat x2
+            / . . . . . . . \\ . . L / . L L H . .  store x2
+            / . . . . . . . \\ . . H H \\ . . . . .  chaff x1
+  the bend  / . L . . . H . \\
+
+  The drums are 340 m apart, with a pulse of 125 ms. Ochre begins 250 ms after indigo.
+  The boat is moored at 50 for 1:00. The name is heard 24 times, from 0:00 to 0:56.
+
+  """
+
+const rains_halved_alone = """
+  A daughter, born in the first rains
+  Nimowei Yaumoni = H L / . \\ L H
+
+  indigo    H . L . / . . . . . . . . . . H H . H H L . . . .  rain x2
+            H . L . / . . . . . . . . . . . H \\ . H H \\ . . .  heron x2
+  ochre     . . . . . . . . \\ . L . H . . L L . / L . L L . .  ferry x3
+            . . . . . . . . \\ . L . H . . . L L H . L L / . .  millet x1
+  the bend  H . L . / . . . \\ . L . H
+
+  The drums are 450 m apart, with a pulse of 150 ms. Ochre begins 331 ms after indigo.
+  The boat goes from 80 to 45 in 1:33. Only ochre is heard. The name is not heard.
+
+  """
+
+test "a share is followed on a chosen passage, and with one drum" with scenarios {
+  with_tool(() => {
+    scenarios.write_file("harvest", concat([harvest, "share ochre indigo indigo ochre\n"]))
+    expect run_command("harvest --at 50") == CommandResult { stdout: harvest_shared_moored }
+
+    scenarios.write_file("rains", concat([rains, "share indigo indigo indigo ochre ochre ochre\n"]))
+    expect run_command("rains --from 80 --to 45 --only ochre")
+      == CommandResult { stdout: rains_halved_alone }
+  })
+}
+
+const small = """
+  name Nimowei Yaumoni = H L / . \\ L H
+  praise rain = H H . H H L . .
+  praise ferry = L L . / L . L L
+  indigo rain
+  ochre ferry
+  """
+
+fn expect_refusal(text: Str, message: Str, options: Str = "") {
+  scenarios.write_file("small", text)
+  expect run_command("small --svg cloth --wav sound {options}")
+    == CommandResult { exit_code: 1, stderr: "drums: {message}\n" }
+  expect scenarios.read_file("cloth") is none and scenarios.read_file_bytes("sound") is none
+}
+
+test "a mistake in a share gives its line, and nothing is printed or saved" with scenarios {
+  with_tool(() => {
+    expect_refusal(
+      "{small}\nshare ochre indigo blue ochre indigo ochre",
+      "line 6: 'blue' isn't a drummer: write indigo or ochre",
+    )
+    expect_refusal(
+      "{small}\nshare ochre indigo indigo ochre indigo",
+      "line 6: the name has 6 strokes, but the share has 5",
+    )
+    expect_refusal(
+      "share ochre indigo indigo indigo ochre indigo ochre\n{small}",
+      "line 1: the name has 6 strokes, but the share has 7",
+    )
+    expect_refusal("{small}\nshare", "line 6: expected something after 'share'")
+
+    share = "share ochre indigo indigo ochre indigo ochre"
+    expect_refusal("{small}\n{share}\n{share}", "line 7: there's already a line for 'share'")
+  })
+}
+
+test "a share that gives the name away is refused to every listener" with scenarios {
+  with_tool(() => {
+    expect_refusal(
+      "{small}\nshare {"indigo ".repeat(6)}",
+      "with this share one drummer would play the whole name, or it would be heard away from the bend",
+      each("", "--at 50", "--only indigo", "--only ochre"),
+    )
   })
 }

@@ -14,9 +14,13 @@ data BadLine { message: Text }
 data Mention { label: Text, times: Times }
 data Mentions { line: Int, items: List<Mention> }
 
+// The share is counted against the name, which may be written further down.
+data Share { line: Int, players: List<Drummer> }
+
 type Draft {
   title: Text? = none,
   name: Phrase? = none,
+  share: Share? = none,
   praise: Map<Text, Phrase> = Map(),
   indigo: Mentions? = none,
   ochre: Mentions? = none,
@@ -36,6 +40,7 @@ pub fn parse(text: Str) -> Birth {
   Birth {
     title: draft.title else "A child is born",
     name,
+    share: draft.share_for(name),
     indigo: draft.look_up(:indigo, draft.indigo),
     ochre: draft.look_up(:ochre, draft.ochre),
     pulse: draft.pulse else default_pulse,
@@ -62,8 +67,11 @@ fn Draft.read_line(edit self, number: Int, line: Str) {
     "indigo" => set_once(edit @indigo, parse_mentions(number, rest), keyword)
     "ochre" => set_once(edit @ochre, parse_mentions(number, rest), keyword)
     "name" => set_once(edit @name, parse_name(rest), keyword)
+    "share" => set_once(edit @share, parse_share(number, rest), keyword)
     "praise" => @add_praise(parse_phrase(rest))
-    else => fail bad("expected title, name, praise, indigo, ochre, pulse or river, not '{keyword}'")
+    else => fail bad(
+      "expected title, name, share, praise, indigo, ochre, pulse or river, not '{keyword}'"
+    )
   }
 }
 
@@ -99,6 +107,15 @@ fn parse_name(text: Str) -> Phrase {
   }
 
   name
+}
+
+// Reads "ochre indigo indigo".
+fn parse_share(line: Int, text: Str) -> Share {
+  players = text.words().map(word => {
+    Drummer.from_name(word) else fail bad("'{word}' isn't a drummer: write indigo or ochre")
+  })
+
+  Share { line, players }
 }
 
 // Reads "heron = H L . /". The spaces between marks are optional.
@@ -142,6 +159,17 @@ fn parse_mentions(line: Int, text: Str) -> Mentions {
   }
 
   Mentions { line, items }
+}
+
+fn Draft.share_for(self, name: Phrase) -> List<Drummer>? {
+  share = try @share
+  strokes = birth.strokes_of(name.marks).size
+  if share.players.size != strokes {
+    message = "the name has {strokes} strokes, but the share has {share.players.size}"
+    fail Mistake { line: share.line, message }
+  }
+
+  share.players
 }
 
 fn Draft.look_up(self, drummer: Drummer, written: Mentions?) -> Line {

@@ -5,6 +5,7 @@ const whole = """
 
   indigo heron x3 rain
   ochre  rain
+  share  ochre ochre indigo
   name   Ni Mowei = H . L /
   praise heron = HL.\\
   praise rain  = L L
@@ -16,6 +17,7 @@ test "reads every kind of line" {
   expect parse(whole) == Birth {
     title: "Born in the rains",
     name: Phrase { label: "Ni Mowei", marks: [:high, none, :low, :rise] },
+    share: [:ochre, :ochre, :indigo],
     indigo: [Repeat { phrase: heron, times: 3 }, Repeat { phrase: rain, times: 1 }],
     ochre: [Repeat { phrase: rain, times: 1 }],
     pulse: 120,
@@ -27,9 +29,10 @@ test "a byte-order mark, tabs and CR LF make no difference" {
   expect parse("\u{feff}" + whole.replace("\n", "\r\n").replace(" ", "\t")) == parse(whole)
 }
 
-test "the title, the pulse and the river may be left out" {
+test "the title, the pulse, the river and the share may be left out" {
   plain = parse("name A = HL\npraise p = .\nindigo p\nochre p")
   expect (plain.title, plain.pulse, plain.span) == ("A child is born", 150, 450)
+  expect plain.share is none
 }
 
 test "marks read back as they're spelled" (first: Mark, others: List<Mark>) {
@@ -45,7 +48,7 @@ fn complaint(text: Str) -> Text {
 
 test "a mistake is reported with its line" {
   expect complaint("\nsing a")
-    == "2: expected title, name, praise, indigo, ochre, pulse or river, not 'sing'"
+    == "2: expected title, name, share, praise, indigo, ochre, pulse or river, not 'sing'"
   expect complaint("indigo") == "1: expected something after 'indigo'"
   expect complaint("title a\u{1b}") == "1: this line has a character that can't be printed"
   expect complaint("name A = HL\nname B = LH") == "2: there's already a line for 'name'"
@@ -72,6 +75,36 @@ test "a birth needs a name, and praise for both drummers" {
   expect complaint("name A = HL\npraise p = H\nindigo p") == "0: there's no line for ochre"
   expect complaint("name A = HL\nindigo p") == "2: there's no praise phrase called 'p'"
   expect complaint("name A = HL\nindigo A").starts_with("2: no drummer may play the name")
+}
+
+test "a share reads back as it's written, on any line" (first: Drummer, others: List<Drummer>) {
+  share = [first, first].list() + others
+  var lines: List<Text> = [
+    "name A = H{".L".repeat(share.size - 1)}",
+    "praise p = .",
+    "indigo p",
+    "ochre p",
+  ]
+  lines.insert(each(0..=4), "share {share.map(drummer => drummer.name).join(" ")}  # Not a word.")
+  expect parse(lines.join("\n")).share == share
+}
+
+test "a share has a drummer for each stroke, and none for a rest" {
+  name = "name A = H.L"
+  expect complaint("share indigo\n{name}") == "1: the name has 2 strokes, but the share has 1"
+  expect complaint("{name}\n\nshare indigo ochre indigo")
+    == "3: the name has 2 strokes, but the share has 3"
+}
+
+test "a word that isn't a drummer is reported, however many words there are" {
+  word = each("blue", "Indigo", "x2", ".")
+  expect complaint("name A = H.L\nshare {each("", "ochre", "ochre indigo")} {word} green")
+    == "2: '{word}' isn't a drummer: write indigo or ochre"
+}
+
+test "a share can't be empty, or be given twice" {
+  expect complaint(each("share", "share  # Later.")) == "1: expected something after 'share'"
+  expect complaint("share ochre\nshare indigo") == "2: there's already a line for 'share'"
 }
 
 test "damaged text is read or refused, and never panics" (position: u16, inserted: Text) {
