@@ -130,6 +130,37 @@ test "on any passage, a whole fish takes both dyes and is near the bend" (
   }
 }
 
+test "on any passage, each slice is in the dye that the share gives it" (
+  any_birth: AnyBirth,
+  boat: Listener,
+) {
+  parts = any_birth.composed() else return
+  share = parts.birth.share else return
+  picture = svg(Drift(parts, boat))
+  strokes = birth.strokes_of(parts.birth.name.marks)
+  for drummer in Drummer.all {
+    var in_round = List<(Stroke, Bool, Bool)>()
+    for nth, player in share {
+      if player == drummer {
+        in_round.push((strokes[nth], nth == 0, nth == share.size - 1))
+      }
+    }
+
+    slices = printed.plate(picture, drummer).filter_map(mark => {
+      mark.slice.map(slice => (mark.stroke, slice.has_eye, slice.has_tail))
+    })
+
+    rounds = if boat.hears(drummer) { parts.rounds() } else { 0 }
+    expect slices == List.filled(rounds, in_round).flat_map(round => round)
+  }
+}
+
+test "the fish is whole only at the bend, even if one dye has just one slice of it" {
+  expect_fish_only_at_bend(
+    Drift(samples.rains_shared(each(0b100000, 0b111110, 0b001000, 0b000111)))
+  )
+}
+
 test "a long night has its fish at the bend, at every extreme" {
   water = "pulse {each(100, 250)}\nriver {each(300, 1500)}"
   expect_fish_only_at_bend(

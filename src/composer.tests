@@ -113,7 +113,7 @@ test "the name is given away off the bend even if both drums play one of its str
 // would only make them quieter.
 test "a long name is accepted, whatever its praise and its river" (any_birth: AnyBirth) {
   name = notation.parse("name Ni = HL/\\LH.\\/HHL/L\npraise p = .\nindigo p\nochre p").name
-  written = Birth { ..any_birth.written(), name }
+  written = Birth { ..any_birth.written(), name, share: none }
   expect compose(written).score.birth == written
 }
 
@@ -142,8 +142,7 @@ test "every listener hears the same playing, and the name only at the bend" (
   any_birth: AnyBirth,
   boat: Listener,
 ) {
-  played = compose(any_birth.written()) catch _ { return }
-  expect_same_playing(played, boat)
+  expect_same_playing(Drift(any_birth.composed() else return), boat)
 }
 
 test "that holds for a birth that gives its name away on some passages" {

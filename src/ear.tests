@@ -84,6 +84,34 @@ test "the name is said in every round of the bend" (any_birth: AnyBirth) {
   expect_name_in_each_round_of_bend(Drift(any_birth.composed() else return))
 }
 
+// One drummer would play the whole name. In the last three, indigo's praise H H . H H L supplies
+// the strokes that are given to ochre.
+const telltale_shares = [0b000000, 0b111111, 0b000001, 0b110000, 0b110001]
+
+test "however the name is shared, it's said all through the bend, and takes both drums" {
+  bits = each(0..64)
+  if telltale_shares.has(bits) {
+    expect samples.rains_shared(bits) fails :share_cannot_hide
+    return
+  }
+
+  parts = samples.rains_shared(bits)
+  night = Drift(parts)
+  expect_name_in_each_round_of_bend(night)
+  for start_ms in sayings(parts.birth, night.arrivals) {
+    expect 0.3 < night.progress(start_ms) < 0.7
+  }
+
+  for at in [38, 62] {
+    expect sayings(parts.birth, Drift(parts, Listener { from: at, to: at }).arrivals).size == 24
+  }
+
+  for only in Drummer.all {
+    expect sayings(parts.birth, Drift(parts, Listener { from: 50, to: 50, only }).arrivals)
+      .is_empty()
+  }
+}
+
 test "a long night has the name all through its bend, and nowhere else, at every extreme" {
   water = "pulse {each(100, 250)}\nriver {each(300, 1500)}"
   lines = "indigo p\nochre p x{each(25, 1000)}"

@@ -20,6 +20,12 @@ pub fn with_share(written: Birth, initials: Str) -> Birth {
   }
 }
 
+// The first rains, with a bit for each of the name's six strokes: 0 for indigo and 1 for ochre.
+pub fn rains_shared(bits: Int) -> Score {
+  initials = bits.to_radix(2, 6).replace("0", "i").replace("1", "o")
+  composer.compose(with_share(rains().birth, initials)).score
+}
+
 // A boat going from 100 to 0 would hear this name away from the bend.
 pub const wide = """
   name Ni Nimo = H . . . . . . H L
@@ -44,6 +50,7 @@ type Praises = List<Praise> where it.size <= 2
 // Any birth that the notation accepts, of a size that's quick to test.
 pub type AnyBirth {
   name: (Stroke, Rests?, Marks, Stroke),
+  share: [Drummer; 12]?,  // It's cut to fit the name.
   indigo: (Praise, Praises),
   ochre: (Praise, Praises),
   refrain: (Drummer, Tune, Many)?,  // It ends one drummer's line, and makes the night longer.
@@ -77,9 +84,11 @@ pub fn AnyBirth.written(self) -> Birth {
   (first, pause, others, last) = @name
   var marks = Tune { first, pause, others }.marks()
   marks.push(last)
+  strokes = birth.strokes_of(marks).size
   Birth {
     title: "Born",
     name: Phrase { label: "Ni", marks },
+    share: @share.map(players => players[..strokes].list()),
     indigo: @line(:indigo),
     ochre: @line(:ochre),
     pulse: @pulse,
@@ -87,8 +96,12 @@ pub fn AnyBirth.written(self) -> Birth {
   }
 }
 
-// Returns none if the birth is refused.
+// Returns none if the birth is refused. If only its share is, it's drummed without one, so that the
+// input isn't wasted.
 pub fn AnyBirth.composed(self) -> Score? {
-  night = composer.compose(@written()) catch _ { return none }
+  night = composer.compose(@written()) catch _ {
+    return if @share is none { none } else { AnyBirth { ..self, share: none }.composed() }
+  }
+
   night.score
 }

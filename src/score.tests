@@ -1,5 +1,6 @@
 import ./birth { Stroke, spell }
 import ./composer { compose }
+import ./drift { Drift }
 import ./notation
 import ./samples { AnyBirth, composed, with_share }
 
@@ -32,6 +33,19 @@ test "neither drummer plays the whole name" (any_birth: AnyBirth) {
   score = any_birth.composed() else return
   for drummer in Drummer.all {
     expect not letters(score.part(drummer)).contains(letters(score.birth.name.marks))
+  }
+}
+
+test "a share changes nothing but who plays the name" (any_birth: AnyBirth) {
+  chosen = any_birth.composed() else return
+  dealt = arrange(Birth { ..chosen.birth, share: none }, 0)
+  expect (chosen.round_size, chosen.rounds()) == (dealt.round_size, dealt.rounds())
+  expect Drift(chosen).length_ms == Drift(dealt).length_ms
+  for drummer in Drummer.all {
+    expect chosen.played_ms(drummer, 0) == dealt.played_ms(drummer, 0)
+    for pulse, mark in chosen.part(drummer) {
+      if pulse % chosen.round_size >= chosen.name.size { expect mark == dealt.part(drummer)[pulse] }
+    }
   }
 }
 
