@@ -27,6 +27,18 @@ pub type Score {
     }
   }
 
+  // In every round, each stroke of the name is played by the drummer that the writer chose.
+  claim if @birth.share is some(share) {
+    every pulse in 0..@indigo.size {
+      if pulse % @round_size < @name.size and @name[pulse % @round_size] is not none {
+        nth = weave.strokes_before(@name, pulse % @round_size)
+        nth < share.size
+          and (@indigo[pulse] is not none) == (share[nth] is :indigo)
+          and (@ochre[pulse] is not none) == (share[nth] is :ochre)
+      }
+    }
+  }
+
   claim plays_line(@indigo, @birth.indigo, @name.size, @round_size)
   claim plays_line(@ochre, @birth.ochre, @name.size, @round_size)
 
@@ -42,6 +54,7 @@ pub fn arrange(birth: Birth, attempt: Int) -> Score {
   dealt = weave.deal(copy name, players(birth, attempt))
   indigo = weave.part(:indigo, dealt, weave.praise_by_round(birth.indigo, rounds), round_size)
   ochre = weave.part(:ochre, dealt, weave.praise_by_round(birth.ochre, rounds), round_size)
+  proof has_place_in_share(birth.name.marks, name)
   Score { birth, name, round_size, indigo, ochre }
 }
 
@@ -59,6 +72,25 @@ spec fn is_spoken(written: [Mark], spoken: [Mark]) -> Bool {
   spoken.size == 2 * written.size - 1
     and (every at, mark in written { spoken[2 * at] == mark })
     and (every at in 1..written.size { spoken[2 * at - 1] is none })
+}
+
+// Speaking the name adds only rests, so a word for each written stroke is one for each spoken one.
+proof fn has_place_in_share(written: [Mark], spoken: [Mark]) {
+  require is_spoken(written, spoken)
+  claim every at, mark in spoken {
+    if mark is not none {
+      weave.strokes_before(spoken, at) < written.count(each => each is not none)
+    }
+  } by {
+    counts_alike(written, spoken, at / 2)
+  }
+}
+
+proof fn counts_alike(written: [Mark], spoken: [Mark], at: Int) {
+  require is_spoken(written, spoken) and 0 <= at < written.size
+  claim weave.strokes_before(spoken, 2 * at) == weave.strokes_before(written, at)
+
+  if at > 0 { counts_alike(written, spoken, at - 1) }
 }
 
 // The night is long enough for the whole line, and a round for any phrase with two rests on each

@@ -22,14 +22,30 @@ pub data Deal { name: List<Mark>, players: List<Drummer> } where name.size == pl
 // Gives the name's first stroke to the first of `players`, its second to the second, and so on.
 pub fn deal(take name: List<Mark>, players: [Drummer]) -> Deal {
   claim result.name == old name
+  claim every at, player in result.players {
+    nth = strokes_before(result.name, at)
+    if nth < players.size { player == players[nth] }
+  }
 
   var by_pulse = List<Drummer>(), dealt = 0
-  for mark in name {
+  for at, mark in name {
+    invariant by_pulse.size == at
+    invariant if players.size > 0 { dealt == min(strokes_before(name, at), players.size - 1) }
+    invariant every earlier, player in by_pulse {
+      if strokes_before(name, earlier) < players.size {
+        player == players[strokes_before(name, earlier)]
+      }
+    }
+
     by_pulse.push(players[dealt])
     if mark is not none and dealt < players.size - 1 { dealt += 1 }
   }
 
   Deal { name, players: by_pulse }
+}
+
+pub spec fn strokes_before(marks: [Mark], at: Int) -> Int {
+  marks[..at].count(mark => mark is not none)
 }
 
 // How many rounds it takes to play a line once through.
