@@ -20,3 +20,9 @@ name=$(awk 'BEGIN { for (i = 0; i < 1124; i++) printf "HL/H" }')
 printf 'pulse 100\nriver 1500\nname Ni = %s\npraise p = LL\nindigo p\nochre p\n' "$name" > name.birth
 "$PROGRAM" name.birth --svg name.svg > out
 grep -q 'The name is heard' out
+
+share=$(awk 'BEGIN { for (i = 0; i < 1124; i++) printf " ochre indigo indigo indigo" }')
+echo "share$share" >> name.birth
+"$PROGRAM" name.birth --svg name.svg > out
+grep -q 'The name is heard' out
+grep -q '^ochre     H \. \. \. \. \. \. \. H ' out

@@ -151,3 +151,20 @@ for options, times_said, drums in [
     _, sound, marks, pulse, sayings = listen(os.path.join(os.path.dirname(births[0]), "harvest.birth"), options)
     assert len(sayings) == times_said and {mark.drum for mark in marks} == drums, (options, sayings)
     check_strokes(sound, marks, pulse)
+
+# The drummers don't take turns here, and indigo has more of the name than ochre.
+SHARE = "ochre indigo indigo indigo ochre".split()
+with open("shared.birth", "w") as file:
+    file.write(f"{TAKING_TURNS}share {' '.join(SHARE)}\n")
+
+for options, times_said, drums in [
+    ("--at 50", 24, {"indigo", "ochre"}),
+    ("--from 80 --to 20 --only indigo", 0, {"indigo"}),
+]:
+    _, sound, marks, pulse, sayings = listen("shared.birth", options)
+    assert len(sayings) == times_said, (options, sayings)
+    chosen = [(drum, symbol) for drum, symbol in zip(SHARE, "HL/LH") if drum in drums]
+    assert [(mark.drum, mark.symbol) for mark in marks if not mark.is_praise] == 24 * chosen, options
+
+    checked = check_strokes(sound, marks, pulse)
+    assert len(drums) == 2 or len(checked) == len(marks), options  # Nothing covers a lone drum.
