@@ -70,6 +70,7 @@ The drum language is invented, and stands for no real one.
 | `name LABEL = MARKS` | The one phrase that is the child's name. It begins and ends with a stroke. Five or more strokes are easy to hide, and two or three often can't be. |
 | `praise WORD = MARKS` | A praise phrase. Write as many as you like. |
 | `indigo …`, `ochre …` | The praise that each drummer plays, in order. `x3` plays a phrase three times. |
+| `share WORDS` | Optional: `indigo` or `ochre` for each stroke of the name, in order. Without it, the program chooses. |
 | `title TEXT` | Optional: the words at the head of the cloth. |
 | `pulse N` | Optional: milliseconds for each mark of praise, from 100 to 250, or else 150. The name goes at half that speed. |
 | `river N` | Optional: metres between the drums, from 300 to 1500, or else 450. |
@@ -77,9 +78,22 @@ The drum language is invented, and stands for no real one.
 Lines go in any order, and `#` begins a comment. The exit code is 1 if the birth has a mistake or
 its name can't be hidden, and 2 for a wrong option or a file that can't be read or saved.
 
+### Saying who plays the name
+
+    name   Nimowei Yaumoni = H L / . \ L H
+    share  ochre indigo indigo ochre indigo ochre
+
+Here ochre plays the first `H`, the `\` and the last `H`, so the fish has an ochre head and tail.
+Rests get no word. The drummers needn't take turns, or play equally many strokes. The praise, the
+pulse, when each drummer begins and the night's length are the same with any share.
+
+A share still has to hide the name. It's refused, with exit code 1, if the name would be heard away
+from the bend, or if one drummer would play all of it, even with the help of their praise. In
+`births/rains.birth`, indigo's praise opens with `H`, so giving ochre only the last `H` is refused.
+
 ## How it works
 
-Each drummer plays rounds of one length: half of the name's strokes, and then a praise phrase. The
+Each drummer plays rounds of one length: their share of the name, and then a praise phrase. The
 drummer nearer the bend starts late, by the difference in travel time. At the bend the river turns
 across the valley, along a curve where that difference holds still, so the lock lasts for several
 rounds. Nothing is added there. All night, a stroke with a rest on each side is left to ring, as
@@ -92,6 +106,8 @@ options have been read, and end at the list of strokes that reach the boat, from
 the cloth are made.
 - Laid side by side, the two parts make exactly the written name in every round, at half speed,
   with each stroke played by one drummer and no other stroke inside it.
+- If the birth has a share, each stroke of the name is played by the drummer that it gives, and not
+  by the other, in every round.
 - Each drummer plays all of their praise, in the written order, and starts again if it runs out.
   A round has one phrase after the name, with at least two rests on each side and no other stroke.
 - Each drummer keeps a steady pulse, and the same pulse of both parts reaches the middle of the
@@ -100,9 +116,9 @@ the cloth are made.
 - Every stroke of a drum that's listened to reaches the boat exactly once, as the same stroke from
   the same drum, and nothing else does. Working out when it arrives is only tested.
 
-**Checked on every run,** and otherwise the name is dealt again, or the birth or the passage is
-refused. It's proved that the command only draws, sounds or reports a night that passed, and saves
-nothing before then.
+**Checked on every run,** and otherwise the birth or the passage is refused, or a name with no
+share is dealt again. It's proved that the command only draws, sounds or reports a night that passed,
+and saves nothing before then.
 - Neither part has the name's strokes one after another, in any rhythm. This check is proved to
   miss none.
 - The name is heard only at the bend, both from 0 to 100 and on the chosen passage: the boat is
@@ -124,14 +140,17 @@ different files. Telling whether two names are one file is only tested.
 - On generated births and passages: a stroke is late by its distance alone, one drum never says the
   name, and a boat moored from 38 to 62 hears it in every round. Read back from the SVG, each arrival
   has one mark, with its dye, its sign and its time, and the fish is whole only around the bend.
+- Generated births come with and without a share. A share changes nothing but who plays the name,
+  and on any passage each slice of the fish is in the dye that the share gives it.
 - On a few births: a drum has one loudness and one side at each place, and the last stroke rings out.
 - That births which can be hidden are accepted: one long name among generated praise, every name of
-  four strokes among one phrase, and the examples.
+  four strokes among one phrase, with each share or none, every share of the first rains, and the
+  examples.
 - On one birth that has every kind of stroke, drifting, going upstream and moored with one drum: the
   WAV is the cloth played back, sample for sample.
-- On the examples, three chosen passages, and a birth whose drummers take turns: `test/listen.py`
-  finds the strokes in the saved WAV, matches their times with the SVG's marks both ways, and picks
-  out the name by its pitches. Where the other drum doesn't cover a stroke, it
-  also hears which drum and stroke it is.
+- On the examples, three chosen passages, and a birth whose drummers take turns at praise, with and
+  without a share: `test/listen.py` finds the strokes in the saved WAV, matches their times with the
+  SVG's marks both ways, and picks out the name by its pitches. Where the other drum doesn't cover a
+  stroke, it also hears which drum and stroke it is.
 - Reading the notation and the options, the report, the timbres and the rest of the picture.
   `slow/overprint.py` looks at one overprint as Chromium draws it.
