@@ -101,37 +101,42 @@ the name's always are, and the others are damped. Only at the bend do the rings 
 
 ## What's proved, and what's tested
 
-**Proved,** for every birth and passage that's accepted. The proofs begin once the notation and the
-options have been read, and end at the list of strokes that reach the boat, from which the sound and
-the cloth are made.
+The proofs begin once the notation and the options have been read, and end at the list of strokes
+that reach the boat, from which the sound and the cloth are made. They cover the births and passages
+that are accepted. They don't cover how long a stroke takes to reach the boat, so it's only tested
+that you do hear the name at the bend. Nor do they show that a refusal was needed: a few births and
+shares that would hide the name are refused (see REVIEWS.md).
+
+**Proved:**
 - Laid side by side, the two parts make exactly the written name in every round, at half speed,
   with each stroke played by one drummer and no other stroke inside it.
 - If the birth has a share, each stroke of the name is played by the drummer that it gives, and not
   by the other, in every round.
 - Each drummer plays all of their praise, in the written order, and starts again if it runs out.
   A round has one phrase after the name, with at least two rests on each side and no other stroke.
-- Each drummer keeps a steady pulse, and the same pulse of both parts reaches the middle of the
-  bend in the same millisecond, given the travel times.
+- Each drummer keeps a steady pulse, timed so that both parts reach the middle of the bend together,
+  given the travel times.
 - The listener's choices don't change the parts, their timing or the night's length.
 - Every stroke of a drum that's listened to reaches the boat exactly once, as the same stroke from
-  the same drum, and nothing else does. Working out when it arrives is only tested.
+  the same drum, and nothing else does.
 
-**Checked on every run,** and otherwise the birth or the passage is refused, or a name with no
-share is dealt again. It's proved that the command only draws, sounds or reports a night that passed,
-and saves nothing before then.
+**Checked on every run.** If one of these fails, the birth or the passage is refused, or a name with
+no share is dealt again. It's proved that nothing is drawn, sounded, reported or saved until all
+three have passed.
 - Neither part has the name's strokes one after another, in any rhythm. This check is proved to
   miss none.
-- The name is heard only at the bend, both from 0 to 100 and on the chosen passage: the boat is
-  within places 33⅓ to 66⅔ for some of each saying, with the drums in step to half a pulse. That's
-  judged by the drums that are listened to. This check is proved to miss no saying, given
-  the times of arrival. A saying has each gap right to 30 ms, no other stroke in it, and half a pulse
-  clear on each side. A stroke that both drums play within 30 ms counts as one. A near miss isn't
-  ruled out, such as the name with a different stroke close behind it.
-- The parts don't make the name when they're slipped by any other whole number of pulses that the
-  river allows. This check is only tested.
+- The name is heard only at the bend, both on the whole drift and on the passage that you chose.
+  This check is proved to miss no saying of the name.
+  - A saying has the name's strokes and no others, with each gap right to 30 ms, and no other stroke
+    within half a pulse of either end. A stroke that both drums play within 30 ms counts as one.
+  - It's at the bend if the boat is within places 33⅓ to 66⅔ for some of it, and the drums are in
+    step to half a pulse.
+  - A near miss can be heard anywhere, such as the whole name with another stroke close behind it.
+- The parts don't make the name when one runs early or late by a whole number of pulses, up to the
+  most that the river causes, rounded up. This check is only tested.
 
-It's also proved that nothing is saved until the birth and the outputs have been checked to be
-different files. Telling whether two names are one file is only tested.
+The birth and the two outputs are also checked to be different files. It's proved that this check
+comes before anything is saved, but the check itself is only tested.
 
 **Only tested:**
 - On generated births, of 24 to about 160 rounds, and on a few longer nights, from 0 to 100: the
@@ -143,9 +148,9 @@ different files. Telling whether two names are one file is only tested.
 - Generated births come with and without a share. A share changes nothing but who plays the name,
   and on any passage each slice of the fish is in the dye that the share gives it.
 - On a few births: a drum has one loudness and one side at each place, and the last stroke rings out.
-- That births which can be hidden are accepted: one long name among generated praise, every name of
-  four strokes among one phrase, with each share or none, every share of the first rains, and the
-  examples.
+- The examples are accepted, and so are one long name among generated praise and 59 of the first
+  rains' 64 shares. Among one phrase, a name of four strokes, with any share or none, is refused only
+  if it fails the program's own checks.
 - On one birth that has every kind of stroke, drifting, going upstream and moored with one drum: the
   WAV is the cloth played back, sample for sample.
 - On the examples, three chosen passages, and a birth whose drummers take turns at praise, with and
