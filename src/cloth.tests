@@ -161,6 +161,11 @@ test "the fish is whole only at the bend, even if one dye has just one slice of 
   )
 }
 
+test "far from the bend, a fish whose halves have slid together still looks broken" {
+  night = Drift(samples.rains_shared(0b000111), Listener { from: 80, to: 80 })
+  expect printed.fish_at_a_glance(printed.marks(svg(night))).size == 0
+}
+
 test "a long night has its fish at the bend, at every extreme" {
   water = "pulse {each(100, 250)}\nriver {each(300, 1500)}"
   expect_fish_only_at_bend(

@@ -3,8 +3,8 @@ import ./birth { Drummer, Stroke }
 
 pub data Corner { x: F64, y: F64 }
 
-// A piece of a fish, by the two ends of its back.
-pub data Slice { front: Corner, back: Corner, has_eye: Bool, has_tail: Bool }
+// A piece of a fish, by the two ends of its back. Its spine is midway between its back and its belly.
+pub data Slice { front: Corner, back: Corner, spine_y: F64, has_eye: Bool, has_tail: Bool }
 
 pub data Printed {
   drummer: Drummer,  // By its dye.
@@ -79,9 +79,11 @@ fn shape(drawing: Str) -> (Stroke, Slice?) {
   paths = drawing.split_text("<path d='M").map(path => path.cut('\'').0)
   outline = paths.first_where(path => path.cut('Q').0.count(" ") > 10) else panic("no outline")
   back = outline.cut('Q').0.words().map(word => number(word))
+  belly = between(outline, "L", "Q").words().map(word => number(word))
   slice = Slice {
     front: Corner { x: back[0], y: back[1] },
     back: Corner { x: back[back.size - 2], y: back[back.size - 1] },
+    spine_y: (back[back.size - 1] + belly[1]) / 2.0,
     has_eye: drawing.contains("<circle"),
     has_tail: outline.cut('L').0.count("Q") > 1,
   }
@@ -106,4 +108,36 @@ fn meet(left: Printed, right: Printed, gap: F64) -> Bool {
   (some(before), some(after)) = (left.slice, right.slice) else return false
   (left.x + before.back.x - right.x - after.front.x).abs() < gap
     and left.y + before.back.y == right.y + after.front.y
+}
+
+// What the eye catches in a fish's outline, which is up to 116 tall.
+const plain_gap = 12.0
+const plain_step = 24.0
+
+// Returns each run of slices that goes from an eye to a tail with no plain gap or step. Slices that
+// overlap still look like one piece, however far they've slid.
+pub fn fish_at_a_glance(in_order: [Printed]) -> List<List<Printed>> {
+  var seen = List<List<Printed>>()
+  for row in in_order.filter(mark => mark.slice is not none).chunks_by(mark => mark.y) {
+    for head in row.filter(mark => mark.slice?.has_eye == true) {
+      var fish: List<Printed> = [head]
+      for mark in row {
+        if mark.x >= head.x and mark != head and fish.any(piece => run_together(piece, mark)) {
+          fish.push(mark)
+          if mark.slice?.has_tail == true {
+            seen.push(fish)
+            break
+          }
+        }
+      }
+    }
+  }
+
+  seen
+}
+
+fn run_together(left: Printed, right: Printed) -> Bool {
+  (some(before), some(after)) = (left.slice, right.slice) else return false
+  right.x + after.front.x - left.x - before.back.x < plain_gap
+    and (after.spine_y - before.spine_y).abs() < plain_step
 }
