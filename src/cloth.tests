@@ -1,4 +1,6 @@
+import ./composer
 import ./listener { Listener }
+import ./notation
 import ./printed
 import ./samples { AnyBirth }
 
@@ -164,6 +166,57 @@ test "the fish is whole only at the bend, even if one dye has just one slice of 
 test "far from the bend, a fish whose halves have slid together still looks broken" {
   night = Drift(samples.rains_shared(0b000111), Listener { from: 80, to: 80 })
   expect printed.fish_at_a_glance(printed.marks(svg(night))).size == 0
+}
+
+// Whatever looks like one fish is the name, with no two strokes half a pulse out of step.
+fn expect_fish_only_in_step(night: Drift) {
+  written = night.score.birth
+  strokes = birth.strokes_of(written.name.marks)
+  var due_ms = List<Int>()
+  for at, mark in written.name.marks {
+    if mark is not none { due_ms.push(2 * at * written.pulse) }
+  }
+
+  for fish in printed.fish_at_a_glance(printed.marks(svg(night))) {
+    expect fish.map(mark => mark.stroke) == strokes
+    starts = List.filled_by(fish.size, nth => fish[nth].time_ms() - due_ms[nth])
+    expect starts.all(one => starts.all(other => 2 * (one - other) < written.pulse))
+  }
+}
+
+test "on any passage, the fish looks broken where the drums are half a pulse out of step" (
+  any_birth: AnyBirth,
+  chosen: Listener,
+) {
+  parts = any_birth.composed() else return
+  for boat in [Listener {}, chosen] { expect_fish_only_in_step(Drift(parts, boat)) }
+}
+
+test "that holds for every share of the first rains" {
+  parts = samples.rains_shared(each(0..64)) catch :share_cannot_hide { return }
+  for boat in [Listener {}, Listener { from: 25, to: 75 }] {
+    expect_fish_only_in_step(Drift(parts, boat))
+  }
+}
+
+test "that holds for a deal that changes drummer once, at every extreme" {
+  water = "pulse {each(100, 250)}\nriver {each(300, 1500)}"
+  lines = "praise p = /{".".repeat(each(0, 60))}\nindigo p\nochre p x100"
+  written = notation.parse("{water}\nname Ni = HL..\\H\n{lines}")
+  shared = samples.with_share(written, each("iiio", "iioo", "oiii"))
+  expect_fish_only_in_step(composer.compose(shared))
+}
+
+type InBend = Int where 38 <= it <= 62
+
+test "from 38 to 62, every round has a whole fish" (any_birth: AnyBirth, from: InBend, to: InBend) {
+  parts = any_birth.composed() else return
+  gap = 0.2 * 1080.0 / F64(parts.round_size)
+  for boat in [Listener { from: 38, to: 62 }, Listener { from, to }] {
+    marks = printed.marks(svg(Drift(parts, boat)))
+    expect printed.whole_fish(marks, gap).size == parts.rounds()
+    expect printed.fish_at_a_glance(marks).size == parts.rounds()
+  }
 }
 
 test "a long night has its fish at the bend, at every extreme" {
