@@ -13,7 +13,9 @@
 4. Only travel time brings the name out. The drummers keep one steady pulse all night, nothing is
    added at the bend, and if sound took no time there would be no name.
 5. On every passage, the cloth has exactly the strokes that I hear.
-6. The two dyes are in register at the bend, and nowhere else.
+6. The two dyes are in register at the bend, and nowhere else. Whoever plays which stroke, the fish is
+   whole from 38 to 62, and has a plain gap or step wherever the drums are half a pulse or more out
+   of step. Green alone isn't a break.
 7. Each drummer plays all the praise that I wrote, in my order.
 8. Wherever I listen, and to whichever drum, the drummers play the same strokes at the same times.
 9. Whenever a birth with a share is drummed, each stroke of the name is played by the drummer that I
@@ -37,6 +39,8 @@
 - A deal also gives the name away if a boat going from 0 to 100 would hear it off the bend, even
   once. Any other passage that would hear it there is refused, and the name is never dealt again.
 - `--only` is accepted on a passage that's refused with both drums.
+- A slice strays from the line of its row if the drums are over 30 ms out of step where it's heard,
+  even with `--only`. It's slimmer then, but its sign is as large.
 - The map has both villages and the bend's label, whichever drums are heard.
 - A birth that would be drummed for over six hours is refused, since a WAV file holds little more.
 - The name's label chooses the cloth's ground colour and crackle. A birth always gives the same files.

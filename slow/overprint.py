@@ -1,5 +1,5 @@
 #!/usr/bin/env python3
-"""Draws a cloth in Chromium, and looks at a spot where two slices' signs fall on each other.
+"""Draws a cloth in Chromium, and looks at an overprint that has part of each slice's sign in it.
 
 It needs a browser, so the gate doesn't run it. Set PROGRAM, and run this in an empty folder.
 """
@@ -9,7 +9,7 @@ birth = os.path.join(os.path.dirname(__file__), "../births/rains.birth")
 subprocess.run([os.environ["PROGRAM"], birth, "--at", "27", "--svg", "cloth.svg"], check=True, capture_output=True)
 with open("cloth.svg") as file:
     cloth = file.read()
-x, y = re.findall(r"href='#name-4' x='(.*?)' y='(.*?)'", cloth)[2]
+x, y = re.findall(r"href='#stray-4' x='(.*?)' y='(.*?)'", cloth)[2]
 
 with open("page.html", "w") as file:
     file.write(f"""<body><script>
@@ -17,7 +17,7 @@ with open("page.html", "w") as file:
       image.onload = () => {{
         const pen = new OffscreenCanvas(1400, 1400).getContext("2d");
         pen.drawImage(image, 0, 0);
-        document.body.textContent = `[${{pen.getImageData({x} - 15, {y} - 30, 60, 60).data}}]`;
+        document.body.textContent = `[${{pen.getImageData({x} + 1, {y} - 13, 28, 28).data}}]`;
       }};
       image.src = "data:image/svg+xml," + encodeURIComponent({json.dumps(cloth.replace("<svg ", "<svg width='1400' "))});
     </script>""")

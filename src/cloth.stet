@@ -53,7 +53,9 @@ fn shapes(night: Drift, page: Layout) -> List<Html> {
   fish = Fish { name: night.score.name, pulse_width: page.pulse_width }
   for pulse, mark in fish.name {
     if mark is some(stroke) {
-      all.push("<g id='name-{pulse}'>{fish.slice(pulse, stroke)}</g>\n")
+      player: Drummer = if night.score.indigo[pulse] is none { :ochre } else { :indigo }
+      all.push("<g id='name-{pulse}'>{fish.slice(pulse, stroke, none)}</g>\n")
+      all.push("<g id='stray-{pulse}'>{fish.slice(pulse, stroke, player)}</g>\n")
     }
   }
 
@@ -92,9 +94,17 @@ fn mark(night: Drift, page: Layout, arrival: Arrival) -> Html {
   seconds = "{heard_ms / 1000}.{(heard_ms % 1000).zero_pad(3)}"
   caption: Html = "<title>{drummer.name} {stroke.name} at {seconds} s</title>"
   in_round = arrival.pulse % night.score.round_size
-  if in_round < night.score.name.size {
-    "<use href='#name-{in_round}' x='{x}' y='{y}'>{caption}</use>\n"
-  } else {
+  if in_round >= night.score.name.size {
     "<use href='#leaf-{Int(drummer)}-{Int(stroke)}' x='{x}' y='{y}'>{caption}</use>\n"
+  } else if has_slipped(night, heard_ms) {
+    "<use href='#stray-{in_round}' x='{x}' y='{y}'>{caption}</use>\n"
+  } else {
+    "<use href='#name-{in_round}' x='{x}' y='{y}'>{caption}</use>\n"
   }
+}
+
+// A slip along the row can push a fish's slices together as well as pull them apart. So they also
+// stray from its line, wherever the drums are further out of step than the ear allows.
+fn has_slipped(night: Drift, heard_ms: Int) -> Bool {
+  night.score.water().slip_ms(night.progress(heard_ms)).abs() > ear.tolerance_ms
 }

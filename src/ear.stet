@@ -5,8 +5,8 @@ import ./birth { Birth, Mark, Stroke }
 import ./drift { Arrival, Drift }
 import ./listener { Listener }
 
-const tolerance_ms = 30  // A rhythm that's out by more than this limps.
-const blend_ms = 30      // The same stroke from both drums is heard as one, if they're this close.
+pub const tolerance_ms = 30  // A rhythm that's out by more than this limps.
+const blend_ms = 30  // The same stroke from both drums is heard as one, if they're this close.
 
 data Syllable { stroke: Stroke, due_ms: Int }
 

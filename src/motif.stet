@@ -27,6 +27,11 @@ const nose_pulses = 2.0  // How far the fish reaches ahead of the name's first s
 const body_pulses = 1.0  // How far its body reaches past the last one.
 const tail_pulses = 1.4
 
+// A stray slice lies off the line of its row, on the same side as its dye's leaves. That's far
+// enough for its sign to clear the line, and it's slimmer so that it clears the next row.
+const stray_offset = 26.0
+const stray_girth = 0.66
+
 pub fn number(value: F64) -> Text { value.to_fixed(1) }
 
 // Lines and signs shrink when a long round leaves little room for each pulse.
@@ -88,22 +93,32 @@ pub fn Fish.reach(self, pulse: Int) -> (F64, F64) {
 }
 
 // One slice of a fish, while it's being drawn.
-type Slice { fish: read Fish, pulse: Int, front: F64, back: F64 }
+type Slice { fish: read Fish, pulse: Int, front: F64, back: F64, strays_to: Drummer? }
 
-pub fn Fish.slice(self, pulse: Int, stroke: Stroke) -> Html {
+// The slice is in its place in the fish, unless it strays to a drummer's side of the row.
+pub fn Fish.slice(self, pulse: Int, stroke: Stroke, strays_to: Drummer?) -> Html {
   (front, back) = @reach(pulse)
-  slice = Slice { fish: self, pulse, front, back }
+  slice = Slice { fish: self, pulse, front, back, strays_to }
   fins: Html = if pulse == 0 or slice.is_last() { "" } else { slice.fins() }
   eye: Html = if pulse == 0 { slice.eye() } else { "" }
   rays: Html = if slice.is_last() { slice.tail_rays() } else { "" }
   sign_size = fineness(@pulse_width) * min(@half_height(F64(pulse)) / 24.0, 1.9)
-  badge = sign(stroke, slice.bulge(F64(pulse)) / 2.0, 0.0, sign_size)
+  badge = sign(stroke, slice.bulge(F64(pulse)) / 2.0, slice.y(0.0), sign_size)
   "{fins}<path d='{slice.outline()}'/>{slice.scales()}{eye}{rays}{badge}"
 }
 
 fn Slice.is_last(self) -> Bool { @pulse == @fish.name.size - 1 }
 fn Slice.x(self, along: F64) -> F64 { (along - F64(@pulse)) * @fish.pulse_width }
-fn Slice.point(self, along: F64, y: F64) -> Text { "{number(@x(along))} {number(y)}" }
+
+fn Slice.y(self, from_spine: F64) -> F64 {
+  match @strays_to {
+    none => from_spine
+    some(:indigo) => stray_girth * from_spine - stray_offset
+    some(:ochre) => stray_girth * from_spine + stray_offset
+  }
+}
+
+fn Slice.point(self, along: F64, y: F64) -> Text { "{number(@x(along))} {number(@y(y))}" }
 
 // A cut across the fish curves toward the tail, as a gill does.
 fn Slice.bulge(self, along: F64) -> F64 {
@@ -111,7 +126,7 @@ fn Slice.bulge(self, along: F64) -> F64 {
 }
 
 fn Slice.cut_to(self, along: F64, y: F64) -> Text {
-  "Q{number(@x(along) + @bulge(along))} 0 {@point(along, y)}"
+  "Q{number(@x(along) + @bulge(along))} {number(@y(0.0))} {@point(along, y)}"
 }
 
 // The back if `side` is -1, and the belly if it's 1.
@@ -174,6 +189,6 @@ fn Slice.scales(self) -> Html {
 fn Slice.eye(self) -> Html {
   fine = fineness(@fish.pulse_width)
   """
-    <circle cx='{number(@x(-1.05))}' cy='-7' r='{number(5.5 * fine)}' stroke='{cotton}' stroke-width='{number(4.0 * fine)}'/>
+    <circle cx='{number(@x(-1.05))}' cy='{number(@y(-7.0))}' r='{number(5.5 * fine)}' stroke='{cotton}' stroke-width='{number(4.0 * fine)}'/>
     """
 }

@@ -3,6 +3,14 @@ test "the slices of a fish meet edge to edge, across any rests" {
   expect [0, 2, 6].map(pulse => fish.reach(pulse)) == [(-2.0, 1.0), (1.0, 4.0), (4.0, 7.0)]
 }
 
+test "a stray slice's sign is as large as it is in the whole fish" {
+  fish = Fish { name: [:high, none, :low, none, :rise], pulse_width: each(8.0, 40.0, 90.0) }
+  pulse = each(0, 2, 4)
+  (_, some(in_place)) =
+    fish.slice(pulse, :low, none).into_text().cut_text(" scale(") else panic("expected a sign")
+  expect fish.slice(pulse, :low, each(Drummer.all)).into_text().ends_with(" scale({in_place}")
+}
+
 test "each stroke has a sign of its own" {
   expect Set.of(Stroke.all.map(stroke => sign(stroke, 0.0, 0.0, 1.0).into_text())).size == 4
 }

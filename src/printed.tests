@@ -3,7 +3,8 @@ import ./birth { Drummer, Stroke }
 
 pub data Corner { x: F64, y: F64 }
 
-// A piece of a fish, by the two ends of its back. Its spine is midway between its back and its belly.
+// A piece of a fish, by the two ends of its back. Its spine is midway between its back and its
+// belly.
 pub data Slice { front: Corner, back: Corner, spine_y: F64, has_eye: Bool, has_tail: Bool }
 
 pub data Printed {
