@@ -308,3 +308,102 @@ test "a share that gives the name away is refused to every listener" with scenar
     )
   })
 }
+
+// The first rains, with one of its lines written another way.
+fn rains_with(line: Str, in_its_place: Str) -> Text {
+  (rains.utf8() else panic("the example is text")).replace(line, in_its_place)
+}
+
+// These parts make the name again if ochre is 900 ms early.
+fn rains_in_threes() -> Text {
+  rains_with(
+    "Nimowei Yaumoni = H L / . \\ L H",
+    "Ninini Momomo = H H H L L L\nshare indigo indigo ochre indigo indigo ochre",
+  )
+}
+
+const threes_report = """
+  A daughter, born in the first rains
+  Ninini Momomo = H H H L L L
+
+  indigo    H . H . . . L . L . . . . H H . H H L . . . .  rain x2
+            H . H . . . L . L . . . . . H \\ . H H \\ . . .  heron x2
+  ochre     . . . . H . . . . . L . . L L . / L . L L . .  ferry x3
+            . . . . H . . . . . L . . . L L H . L L / . .  millet x1
+  the bend  H . H . H . L . L . L
+
+  The drums are 450 m apart, with a pulse of 150 ms. Ochre begins 331 ms after indigo.
+  The drift takes 1:26. The name is heard 7 times, from 0:31 to 0:54.
+
+  """
+
+test "a share is drummed until the river is wide enough to give it away" with scenarios {
+  with_tool(() => {
+    expect_refusal(
+      "{rains_in_threes()}river 500",
+      "with this share one drummer would play the whole name, or it would be heard away from the bend",
+    )
+
+    scenarios.write_file("threes", rains_in_threes())
+    expect run_command("threes") == CommandResult { stdout: threes_report }
+  })
+}
+
+// These parts make the name again if ochre is 1200 ms late.
+const near = """
+  name Nini Nini = H H H H
+  river 350
+  praise a = / / . . . .
+  praise b = / . L . . H
+  indigo a
+  ochre b
+  share ochre indigo indigo indigo
+  """
+
+const near_report = """
+  A child is born
+  Nini Nini = H H H H
+
+  indigo    . . H . H . H . . / / . . . . . .  a x1
+  ochre     H . . . . . . . . / . L . . H . .  b x1
+  the bend  H . H . H . H
+
+  The drums are 350 m apart, with a pulse of 150 ms. Ochre begins 257 ms after indigo.
+  The boat is moored at 0 for 1:04. The name is not heard.
+
+  """
+
+test "a share is drummed if ochre is never late enough to give it away" with scenarios {
+  with_tool(() => {
+    scenarios.write_file("near", near)
+    expect run_command("near --at 0") == CommandResult { stdout: near_report }
+  })
+}
+
+const short = """
+  name Nini Momo = H H L L
+  praise a = L H . H . .
+  praise b = . \\ \\ \\ / /
+  indigo a
+  ochre b
+  """
+
+const short_report = """
+  A child is born
+  Nini Momo = H H L L
+
+  indigo    H . H . . . . . . L H . H . . . .  a x1
+  ochre     . . . . L . L . . . \\ \\ \\ / / . .  b x1
+  the bend  H . H . L . L
+
+  The drums are 450 m apart, with a pulse of 150 ms. Ochre begins 331 ms after indigo.
+  The drift takes 1:04. The name is heard 8 times, from 0:23 to 0:42.
+
+  """
+
+test "a deal isn't passed over for a slip that the river can't cause" with scenarios {
+  with_tool(() => {
+    scenarios.write_file("short", short)
+    expect run_command("short --svg short.svg") == CommandResult { stdout: short_report }
+  })
+}
