@@ -1,4 +1,4 @@
-import ./birth { Drummer, spell }
+import ./birth { Drummer, Pulse, Span, spell }
 import ./notation
 import ./samples { AnyBirth, composed, with_share }
 
@@ -115,6 +115,52 @@ test "a long name is accepted, whatever its praise and its river" (any_birth: An
   name = notation.parse("name Ni = HL/\\LH.\\/HHL/L\npraise p = .\nindigo p\nochre p").name
   written = Birth { ..any_birth.written(), name, share: none }
   expect compose(written).score.birth == written
+}
+
+// The two lines of praise make the name if ochre is `slip` pulses late, and nothing else does.
+fn locking_again_at(slip: Int, pulse: Pulse, span: Span) -> Birth {
+  notation.parse("""
+    pulse {pulse}
+    river {span}
+    name Ni = HL/\\
+    praise a = {".".repeat(max(slip, 0))}H.../
+    praise b = {".".repeat(max(-slip, 0))}..L...\\
+    indigo a
+    ochre b
+    share indigo indigo ochre ochre
+    """)
+}
+
+// Ochre is at its latest at one landing, and at its earliest at the other. So the name gets out if
+// the drums pass through the slip on the way there, or if it's heard from a boat that's moored
+// there.
+fn expect_refusal_only_for_cause(slip: Int, pulse: Pulse, span: Span) {
+  written = locking_again_at(slip, pulse, span)
+  parts = score.arrange(written, 0)
+  is_passed = parts.water().slip_ms(1.0) <= slip * pulse <= parts.water().slip_ms(0.0)
+  is_heard = [0, 100].any(at => {
+    not ear.sayings(written, Drift(parts, Listener { from: at, to: at }).arrivals).is_empty()
+  })
+
+  is_refused = (compose(written).score != parts) catch :share_cannot_hide { true }
+  expect is_refused == (is_passed or is_heard)
+}
+
+test "a share is refused for a slip only if the river brings the name out with it" (
+  pulse: Pulse,
+  span: Span,
+) {
+  // The drums slip by the time that sound takes to cross 0.6 of the span one way, and 1.05 the
+  // other.
+  (early, late) = (-60 * span / 34 / pulse, 105 * span / 34 / pulse)
+  for slip in [early - 2, early - 1, early, late, late + 1, late + 2] {
+    expect_refusal_only_for_cause(slip, pulse, span)
+  }
+}
+
+test "that holds to the millisecond, either way" {
+  for span in 489..=497 { expect_refusal_only_for_cause(-6, 150, span) }
+  for pulse in 201..=205 { expect_refusal_only_for_cause(5, pulse, each(316..=321)) }
 }
 
 fn expect_same_playing(played: Drift, boat: Listener) {
