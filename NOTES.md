@@ -1,9 +1,7 @@
 # Notes
 
 ## Open questions
-- What should become of a share that gives the name away, such as one with every stroke for indigo?
-  The ticket doesn't list it among the mistakes. Rules 1 and 3 forbid playing it, and rule 9 forbids
-  another deal, so the birth is refused here, with exit code 1 and no line number.
+None.
 
 ## Rules that must always hold
 1. Neither drummer ever plays the whole name: its strokes one after another, in any rhythm at all.
@@ -28,7 +26,9 @@
 - Without a share, the drummers take turns with the name's strokes. If that gives it away, up to 200
   even deals are tried before the birth is refused.
 - A share is the only deal that's tried, and it's judged as any other is. If it gives the name away,
-  the birth is refused to every listener.
+  the birth is refused to every listener, with exit code 1 and no line number.
+- A deal gives the name away if the parts make it again when one has slipped by whole pulses. A slip
+  that's more than 30 ms beyond the most that the river causes, either way, doesn't count.
 - A stroke rings if its drummer rests on both sides of it, and is damped otherwise.
 - The farther drummer plays harder all night, so that both are equally loud at the bend.
 - The name counts as heard when each gap in it is right to 30 ms, with half a pulse clear on each side.

@@ -104,8 +104,7 @@ the name's always are, and the others are damped. Only at the bend do the rings 
 The proofs begin once the notation and the options have been read, and end at the list of strokes
 that reach the boat, from which the sound and the cloth are made. They cover the births and passages
 that are accepted. They don't cover how long a stroke takes to reach the boat, so it's only tested
-that you do hear the name at the bend. Nor do they show that a refusal was needed: a few births and
-shares that would hide the name are refused (see REVIEWS.md).
+that you do hear the name at the bend. Nor do they show that a refusal was needed.
 
 **Proved:**
 - Laid side by side, the two parts make exactly the written name in every round, at half speed,
@@ -132,8 +131,8 @@ three have passed.
   - It's at the bend if the boat is within places 33⅓ to 66⅔ for some of it, and the drums are in
     step to half a pulse.
   - A near miss can be heard anywhere, such as the whole name with another stroke close behind it.
-- The parts don't make the name when one runs early or late by a whole number of pulses, up to the
-  most that the river causes, rounded up. This check is only tested.
+- The parts don't make the name when one runs early or late by a whole number of pulses, up to 30 ms
+  beyond the most that the river causes. This check is only tested.
 
 The birth and the two outputs are also checked to be different files. It's proved that this check
 comes before anything is saved, but the check itself is only tested.
@@ -152,6 +151,8 @@ comes before anything is saved, but the check itself is only tested.
 - The examples are accepted, and so are one long name among generated praise and 59 of the first
   rains' 64 shares. Among one phrase, a name of four strokes, with any share or none, is refused only
   if it fails the program's own checks.
+- On generated pulses and rivers, a share whose praise makes the name at one slip is refused only if
+  the drums pass through that slip, or a boat at a landing would hear the name.
 - On one birth that has every kind of stroke, drifting, going upstream and moored with one drum: the
   WAV is the cloth played back, sample for sample.
 - On the examples, three chosen passages, and a birth whose drummers take turns at praise, with and

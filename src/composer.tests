@@ -117,13 +117,14 @@ test "a long name is accepted, whatever its praise and its river" (any_birth: An
   expect compose(written).score.birth == written
 }
 
-// The two lines of praise make the name if ochre is `slip` pulses late, and nothing else does.
+// The two lines of praise make the name if ochre is `slip` pulses late, and nothing else does. The
+// round is so long that no river can bring them together again a whole round from there.
 fn locking_again_at(slip: Int, pulse: Pulse, span: Span) -> Birth {
   notation.parse("""
     pulse {pulse}
     river {span}
     name Ni = HL/\\
-    praise a = {".".repeat(max(slip, 0))}H.../
+    praise a = {".".repeat(max(slip, 0))}H.../{".".repeat(70)}
     praise b = {".".repeat(max(-slip, 0))}..L...\\
     indigo a
     ochre b
@@ -159,8 +160,9 @@ test "a share is refused for a slip only if the river brings the name out with i
 }
 
 test "that holds to the millisecond, either way" {
-  for span in 489..=497 { expect_refusal_only_for_cause(-6, 150, span) }
-  for pulse in 201..=205 { expect_refusal_only_for_cause(5, pulse, each(316..=321)) }
+  (slip, pulse, span) =
+    each((-6, each(149..=151), each(489..=497)), (5, each(201..=205), each(316..=321)))
+  expect_refusal_only_for_cause(slip, pulse, span)
 }
 
 fn expect_same_playing(played: Drift, boat: Listener) {

@@ -64,6 +64,10 @@ pub fn River.travel_ms(self, drummer: Drummer, progress: F64) -> Int {
 // How much later ochre's strokes fall against indigo's than they do at the bend.
 pub fn River.slip_ms(self, progress: F64) -> Int { @lag_ms(progress) - @lag_ms(mid_bend) }
 
+// The most that ochre falls early, at its own landing, and the most that it falls late, at
+// indigo's.
+pub fn River.greatest_slips_ms(self) -> (Int, Int) { (-@slip_ms(1.0), @slip_ms(0.0)) }
+
 fn River.lag_ms(self, progress: F64) -> Int {
   @travel_ms(:ochre, progress) - @travel_ms(:indigo, progress)
 }

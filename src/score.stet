@@ -1,6 +1,7 @@
 // Arranges the two parts for a birth, and says when each drummer begins.
 import random
 import ./birth { Birth, Drummer, Mark, Repeat }
+import ./ear
 import ./river { River, mid_bend }
 import ./secret
 import ./weave
@@ -128,14 +129,9 @@ fn round_size_for(birth: Birth, name_size: Size) -> Size {
     praise_size = max(praise_size, repeat.phrase.marks.size)
   }
 
-  (earliest, latest) = slip_range(birth)
-  max(name_size + praise_size + 2 * weave.breath, max(-earliest, latest) + 2)
-}
-
-// The slips at the two landings, in pulses, rounded away from the bend.
-fn slip_range(birth: Birth) -> (Int, Int) {
-  water = River { span: birth.span }
-  (water.slip_ms(1.0).floor_div(birth.pulse), water.slip_ms(0.0).ceil_div(birth.pulse))
+  (early_ms, late_ms) = River { span: birth.span }.greatest_slips_ms()
+  greatest_slip = max(early_ms, late_ms).ceil_div(birth.pulse)
+  max(name_size + praise_size + 2 * weave.breath, greatest_slip + 2)
 }
 
 // Where the writer hasn't chosen, taking turns interlocks best, so that's tried first, each way
@@ -153,9 +149,12 @@ fn players(written: Birth, attempt: Int) -> List<Drummer> {
   turns
 }
 
-// Neither part has the whole name, and the two don't sound it anywhere but at the bend.
+// Neither part has the whole name, and the two don't sound it anywhere but at the bend. A slip
+// that's just beyond a landing's counts too, since the ear would make up the difference.
 pub fn Score.keeps_secret(self) -> Bool {
-  (earliest, latest) = slip_range(@birth)
+  (early_ms, late_ms) = @water().greatest_slips_ms()
+  earliest = -((early_ms + ear.tolerance_ms) / @birth.pulse)
+  latest = (late_ms + ear.tolerance_ms) / @birth.pulse
   not secret.has_whole_name(@indigo, @birth.name.marks)
     and not secret.has_whole_name(@ochre, @birth.name.marks)
     and every slip in earliest..=latest {
