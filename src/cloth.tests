@@ -226,6 +226,13 @@ test "a long night has its fish at the bend, at every extreme" {
   )
 }
 
+test "pointing at indigo's ring gives its own time, though an ochre slice is printed over it" {
+  picture = svg(Drift(samples.rains(), Listener { from: 27, to: 27 }))
+  caption = "indigo low at 2.185 s"
+  [ring] = printed.marks(picture).filter(mark => mark.caption == caption) else panic("no ring")
+  expect printed.captions_in(printed.pile(picture), ring.sign) == [caption]
+}
+
 test "a title can't break the picture" {
   night =
     Drift(samples.composed("title <b> & 'c'\nname <Ni> = HL/H\npraise p = LL\nindigo p\nochre p"))

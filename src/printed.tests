@@ -2,6 +2,7 @@
 import ./birth { Drummer, Stroke }
 
 pub data Corner { x: F64, y: F64 }
+pub data Bounds { left: F64, top: F64, right: F64, bottom: F64 }
 
 // A piece of a fish, by the two ends of its back. Its spine is midway between its back and its
 // belly.
@@ -14,6 +15,8 @@ pub data Printed {
   x: F64,
   y: F64,
   caption: Text,
+  bounds: Bounds,  // Around all of it, on the cloth.
+  sign: Bounds,
 }
 
 table colour(drummer: Drummer) -> Str {
@@ -54,13 +57,22 @@ pub fn plate(picture: Str, drummer: Drummer) -> List<Printed> {
   (opening, some(lines)) = dyed.cut_text("<g id='{drummer.name}'>\n") else panic("wrong dye")
   if dyed.contains("transform") or opening.count("<") > 0 { panic("the plate has been moved") }
 
-  var shapes = Map<Text, (Stroke, Slice?)>(), marks = List<Printed>()
+  var shapes = Map<Text, Shape>(), marks = List<Printed>()
   for line in lines.lines() {
     id = between(line, "href='#", "'")
-    (stroke, slice) =
+    drawn =
       shapes.get_or_insert_by(id, () => shape(between(picture, "<g id='{id}'>", "\n")))
     (x, y) = (number(between(line, " x='", "'")), number(between(line, " y='", "'")))
-    marks.push(Printed { drummer, stroke, slice, x, y, caption: between(line, "<title>", "<") })
+    marks.push(Printed {
+      drummer,
+      stroke: drawn.stroke,
+      slice: drawn.slice,
+      x,
+      y,
+      caption: between(line, "<title>", "<"),
+      bounds: drawn.bounds.moved(x, y),
+      sign: drawn.sign.moved(x, y),
+    })
   }
 
   marks
@@ -71,13 +83,22 @@ pub fn marks(picture: Str) -> List<Printed> {
   (plate(picture, :indigo) + plate(picture, :ochre)).sorted_by(mark => (mark.y, mark.x))
 }
 
-fn shape(drawing: Str) -> (Stroke, Slice?) {
+data Shape { stroke: Stroke, slice: Slice?, bounds: Bounds, sign: Bounds }
+
+fn shape(drawing: Str) -> Shape {
   [stroke] = Stroke.all.filter(each => drawing.contains(sign(each))) else panic("expected one sign")
-  if drawing.starts_with("<g transform='rotate(") { return (stroke, none) }
+  place = numbers(between(drawing, "transform='translate(", "'"))
+  around_sign = around([-10.0, -12.0, 10.0, 12.0]).scaled(place[2], place[2]).moved(place[0], place[1])
+  paths = drawing.split_text("<path d='M").map(path => path.cut('\'').0)
+  if drawing.starts_with("<g transform='rotate(") {
+    [turn, width, _] = numbers(between(drawing, "'", "'")) else panic("expected a turn and a scale")
+    way = if turn == 0.0 { 1.0 } else { -1.0 }
+    bounds = around(numbers(paths[1])).scaled(way * width, way)
+    return Shape { stroke, slice: none, bounds, sign: around_sign.scaled(way * width, way) }
+  }
 
   // A slice's outline runs along its back, in many short steps, and then curves once to its belly.
   // Only a tail takes more curves than that.
-  paths = drawing.split_text("<path d='M").map(path => path.cut('\'').0)
   outline = paths.first_where(path => path.cut('Q').0.count(" ") > 10) else panic("no outline")
   back = outline.cut('Q').0.words().map(word => number(word))
   belly = between(outline, "L", "Q").words().map(word => number(word))
@@ -89,7 +110,65 @@ fn shape(drawing: Str) -> (Stroke, Slice?) {
     has_tail: outline.cut('L').0.count("Q") > 1,
   }
 
-  (stroke, slice)
+  // Any fins are drawn before the outline.
+  bounds = around(numbers("{paths[1]} {outline}"))
+  Shape { stroke, slice, bounds, sign: around_sign }
+}
+
+const in_number = ascii_set_where(c => c is '0'..='9' | '.' | '-')
+
+// The numbers in a path or a transform.
+fn numbers(text: Str) -> List<F64> {
+  spaced = text.replace("-", " -").bytes.map(c => if in_number.has(c) { c } else { ' ' })
+  spaced.words().map(word => word.to_float() else panic("expected a number"))
+}
+
+// The bounds of some points, which are given as x, y, x, y and so on.
+fn around(points: [F64]) -> Bounds {
+  var bounds = Bounds { left: points[0], top: points[1], right: points[0], bottom: points[1] }
+  for point in points.chunks(2) {
+    (bounds.left, bounds.right) = (min(bounds.left, point[0]), max(bounds.right, point[0]))
+    (bounds.top, bounds.bottom) = (min(bounds.top, point[1]), max(bounds.bottom, point[1]))
+  }
+
+  bounds
+}
+
+fn Bounds.moved(self, x: F64, y: F64) -> Bounds {
+  around([@left + x, @top + y, @right + x, @bottom + y])
+}
+
+fn Bounds.scaled(self, x: F64, y: F64) -> Bounds {
+  around([@left * x, @top * y, @right * x, @bottom * y])
+}
+
+fn Bounds.overlaps(self, other: Bounds) -> Bool {
+  @left < other.right and other.left < @right and @top < other.bottom and other.top < @bottom
+}
+
+fn Bounds.covers(self, other: Bounds) -> Bool {
+  @left <= other.left and other.right <= @right and @top <= other.top and other.bottom <= @bottom
+}
+
+// Something that a browser shows a caption for. A mark is taken to fill its bounds.
+pub data Captioned { bounds: Bounds, caption: Text }
+
+// Returns them from the bottom of the pile to its top.
+pub fn pile(picture: Str) -> List<Captioned> {
+  (plate(picture, :indigo) + plate(picture, :ochre)).map(mark => {
+    Captioned { bounds: mark.bounds, caption: mark.caption }
+  })
+}
+
+// Returns each caption that might be shown when the pointer is somewhere in these bounds.
+pub fn captions_in(from_bottom: [Captioned], bounds: Bounds) -> List<Text> {
+  var shown = List<Text>()
+  for _, each in reverse from_bottom {
+    if each.bounds.overlaps(bounds) { shown.push(each.caption) }
+    if each.bounds.covers(bounds) { break }
+  }
+
+  shown
 }
 
 // Returns each run of slices that goes from an eye to a tail, with no joint wider than `gap`.
