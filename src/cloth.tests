@@ -233,6 +233,36 @@ test "pointing at indigo's ring gives its own time, though an ochre slice is pri
   expect printed.captions_in(printed.pile(picture), ring.sign) == [caption]
 }
 
+// No sign can pass this if it overlaps another, since one of the two would be underneath.
+fn expect_own_caption_on_each_sign(night: Drift) {
+  picture = svg(night)
+  rows = printed.pile(picture).group_by(each => row_of(each.bounds))
+  for mark in printed.marks(picture) {
+    expect printed.captions_in(rows[row_of(mark.bounds)], mark.sign) == [mark.caption]
+  }
+}
+
+// Nothing reaches from one row into another, so each can be searched by itself.
+fn row_of(bounds: printed.Bounds) -> Int {
+  row = ((bounds.top - 300.0) / 156.0).floor()
+  expect bounds.bottom < 300.0 + 156.0 * (row + 1.0)
+  row.to_int() else panic("expected a row")
+}
+
+test "pointing anywhere on a sign gives its own stroke, and no other" (
+  any_birth: AnyBirth,
+  chosen: Listener,
+) {
+  parts = any_birth.composed() else return
+  for boat in [Listener {}, chosen] { expect_own_caption_on_each_sign(Drift(parts, boat)) }
+}
+
+test "that holds in the shortest round and in a very long one, at every extreme" {
+  water = "pulse {each(100, 250)}\nriver {each(300, 1500)}"
+  lines = "praise p = \\{each("", "LL\\\\".repeat(60))}\nindigo p\nochre p"
+  expect_own_caption_on_each_sign(Drift(samples.composed("{water}\nname Ni = HL/\n{lines}")))
+}
+
 test "a title can't break the picture" {
   night =
     Drift(samples.composed("title <b> & 'c'\nname <Ni> = HL/H\npraise p = LL\nindigo p\nochre p"))
