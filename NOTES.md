@@ -18,6 +18,8 @@ None.
 8. Wherever I listen, and to whichever drum, the drummers play the same strokes at the same times.
 9. Whenever a birth with a share is drummed, each stroke of the name is played by the drummer that I
    chose, in every round.
+10. Pointing at any sign, or the middle of a ring, gives its own stroke, as in `indigo low at 2.185 s`.
+    Two signs that overlapped would have to give both, so none may overlap.
 
 ## Other rules
 - A night has 24 rounds, or as many as the longer line of praise. A line that runs out starts again.

@@ -18,7 +18,8 @@ left out. `births/harvest.birth` and `births/flood.birth` are two more examples.
   praise is a leaf, and a stroke of the name is a slice of a fish. At the bend the slices make the
   fish whole. Away from it they slide along the row and stray from its line, indigo above and ochre
   below. An overprint is green, with each stroke's sign edged in its own dye. A moon is centred on
-  the rows where the name is heard, if there are any. In a browser, point at a mark to see its time.
+  the rows where the name is heard, if there are any. In a browser, point at a mark's sign to see
+  its stroke and its time. No two signs overlap.
 
 The cloth is saved first. If saving the sound then fails, the new cloth stays, beside any older sound.
 
@@ -144,7 +145,8 @@ comes before anything is saved, but the check itself is only tested.
 - On generated births and passages: a stroke is late by its distance alone, one drum never says the
   name, and a boat moored from 38 to 62 hears it in every round. Read back from the SVG, each arrival
   has one mark, with its dye, its sign and its time. The fish is whole from 38 to 62, and has a plain
-  gap or step wherever the drums are half a pulse out of step.
+  gap or step wherever the drums are half a pulse out of step. No sign overlaps another, or is under
+  another stroke's caption.
 - Generated births come with and without a share. A share changes nothing but who plays the name,
   and on any passage each slice of the fish is in the dye that the share gives it.
 - On a few births: a drum has one loudness and one side at each place, and the last stroke rings out.

@@ -6,7 +6,7 @@ import ./ear
 import ./ground { Ground }
 import ./layout { Layout, width }
 import ./lettering
-import ./motif { Fish, cotton, dye, number }
+import ./motif { Fish, Shape, cotton, dye, number }
 
 pub fn svg(night: Drift) -> Text {
   page = Layout(night)
@@ -28,6 +28,7 @@ pub fn svg(night: Drift) -> Text {
     {plate(night, page, :ochre)}
     {overprints(page)}
     {colours.finish(page, ground.seed_of(name))}
+    {targets(night, page)}
     </svg>
 
     """
@@ -44,9 +45,8 @@ fn shapes(night: Drift, page: Layout) -> List<Html> {
   var all = List<Html>()
   for drummer in Drummer.all {
     for stroke in Stroke.all {
-      all.push(
-        "<g id='leaf-{Int(drummer)}-{Int(stroke)}'>{motif.leaf(drummer, stroke, page.pulse_width)}</g>\n"
-      )
+      leaf = motif.leaf(drummer, stroke, page.pulse_width)
+      all.push(define("leaf-{Int(drummer)}-{Int(stroke)}", leaf))
     }
   }
 
@@ -54,12 +54,16 @@ fn shapes(night: Drift, page: Layout) -> List<Html> {
   for pulse, mark in fish.name {
     if mark is some(stroke) {
       player: Drummer = if night.score.indigo[pulse] is none { :ochre } else { :indigo }
-      all.push("<g id='name-{pulse}'>{fish.slice(pulse, stroke, none)}</g>\n")
-      all.push("<g id='stray-{pulse}'>{fish.slice(pulse, stroke, player)}</g>\n")
+      all.push(define("name-{pulse}", fish.slice(pulse, stroke, none)))
+      all.push(define("stray-{pulse}", fish.slice(pulse, stroke, player)))
     }
   }
 
   all
+}
+
+fn define(id: Str, shape: Shape) -> Html {
+  "<g id='{id}'>{shape.drawing}</g>\n<g id='target-{id}'>{shape.target}</g>\n"
 }
 
 // Wherever both plates print, this lays a third colour over them, and puts back both strokes' signs
@@ -87,7 +91,15 @@ fn plate(night: Drift, page: Layout, drummer: Drummer) -> Html {
     """
 }
 
-fn mark(night: Drift, page: Layout, arrival: Arrival) -> Html {
+// A browser gives the caption of whatever is on top, so each sign has an unseen target above both
+// plates. No two of them overlap: the dyes are either in step, or on their own sides of the row.
+fn targets(night: Drift, page: Layout) -> Html {
+  all = night.arrivals.map(arrival => mark(night, page, arrival, "target-"))
+  "<g id='targets' fill='none' pointer-events='all'>\n{all}</g>"
+}
+
+// Places the arrival's shape, or whatever is defined with this prefix to that shape's id.
+fn mark(night: Drift, page: Layout, arrival: Arrival, prefix: Literal = "") -> Html {
   Arrival { drummer, stroke, heard_ms, .. } = arrival
   at = page.point(heard_ms)
   (x, y) = (at.x.to_fixed(page.decimals()), number(at.y))
@@ -95,11 +107,11 @@ fn mark(night: Drift, page: Layout, arrival: Arrival) -> Html {
   caption: Html = "<title>{drummer.name} {stroke.name} at {seconds} s</title>"
   in_round = arrival.pulse % night.score.round_size
   if in_round >= night.score.name.size {
-    "<use href='#leaf-{Int(drummer)}-{Int(stroke)}' x='{x}' y='{y}'>{caption}</use>\n"
+    "<use href='#{prefix}leaf-{Int(drummer)}-{Int(stroke)}' x='{x}' y='{y}'>{caption}</use>\n"
   } else if has_slipped(night, heard_ms) {
-    "<use href='#stray-{in_round}' x='{x}' y='{y}'>{caption}</use>\n"
+    "<use href='#{prefix}stray-{in_round}' x='{x}' y='{y}'>{caption}</use>\n"
   } else {
-    "<use href='#name-{in_round}' x='{x}' y='{y}'>{caption}</use>\n"
+    "<use href='#{prefix}name-{in_round}' x='{x}' y='{y}'>{caption}</use>\n"
   }
 }
 

@@ -47,12 +47,22 @@ pub fn sign(stroke: Stroke, x: F64, y: F64, size: F64) -> Html {
     :fall => "M10 10H2L-10-10H-2Z"
   }
 
-  place = "translate({number(x)} {number(y)}) scale({size.to_fixed(3)})"
-  "<path d='{outline}' transform='{place}' fill='{cotton}' stroke='currentColor' stroke-opacity='1' stroke-width='1.2'/>"
+  "<path d='{outline}' transform='{place(x, y, size)}' fill='{cotton}' stroke='currentColor' stroke-opacity='1' stroke-width='1.2'/>"
+}
+
+fn place(x: F64, y: F64, size: F64) -> Text {
+  "translate({number(x)} {number(y)}) scale({size.to_fixed(3)})"
+}
+
+// What's printed for a stroke, and a box around its sign for a browser's pointer to find.
+pub data Shape { drawing: Html, target: Html }
+
+fn box_around_sign(transform: Str) -> Html {
+  "<path d='M-11-13H11V13H-11Z' transform='{transform}'/>"
 }
 
 // Indigo's leaves grow up from the line of the row, and ochre's hang down from it.
-pub fn leaf(drummer: Drummer, stroke: Stroke, pulse_width: F64) -> Html {
+pub fn leaf(drummer: Drummer, stroke: Stroke, pulse_width: F64) -> Shape {
   outline = match stroke {
     :high => "M-13-1Q-32-34 0-72Q32-34 13-1Z"
     :low => "M-14-1C-28-26-19-54 0-54S28-26 14-1Z"
@@ -62,9 +72,14 @@ pub fn leaf(drummer: Drummer, stroke: Stroke, pulse_width: F64) -> Html {
 
   turn = if drummer is :indigo { 0 } else { 180 }
   width = min(pulse_width / 44.0, 1.3).to_fixed(3)
-  """
-    <g transform='rotate({turn}) scale({width} 1)'><path d='{outline}'/>{sign(stroke, 0.0, -30.0, 1.0)}{dotted("M-7-9H8", 3.4)}</g>
-    """
+  posture = "rotate({turn}) scale({width} 1)"
+  sign_y = -30.0
+  Shape {
+    drawing: """
+      <g transform='{posture}'><path d='{outline}'/>{sign(stroke, 0.0, sign_y, 1.0)}{dotted("M-7-9H8", 3.4)}</g>
+      """,
+    target: box_around_sign("{posture} {place(0.0, sign_y, 1.0)}"),
+  }
 }
 
 fn dotted(line: Str, size: F64) -> Html {
@@ -96,15 +111,19 @@ pub fn Fish.reach(self, pulse: Int) -> (F64, F64) {
 type Slice { fish: read Fish, pulse: Int, front: F64, back: F64, strays_to: Drummer? }
 
 // The slice is in its place in the fish, unless it strays to a drummer's side of the row.
-pub fn Fish.slice(self, pulse: Int, stroke: Stroke, strays_to: Drummer?) -> Html {
+pub fn Fish.slice(self, pulse: Int, stroke: Stroke, strays_to: Drummer?) -> Shape {
   (front, back) = @reach(pulse)
   slice = Slice { fish: self, pulse, front, back, strays_to }
   fins: Html = if pulse == 0 or slice.is_last() { "" } else { slice.fins() }
   eye: Html = if pulse == 0 { slice.eye() } else { "" }
   rays: Html = if slice.is_last() { slice.tail_rays() } else { "" }
   sign_size = fineness(@pulse_width) * min(@half_height(F64(pulse)) / 24.0, 1.9)
-  badge = sign(stroke, slice.bulge(F64(pulse)) / 2.0, slice.y(0.0), sign_size)
-  "{fins}<path d='{slice.outline()}'/>{slice.scales()}{eye}{rays}{badge}"
+  (x, y) = (slice.bulge(F64(pulse)) / 2.0, slice.y(0.0))
+  badge = sign(stroke, x, y, sign_size)
+  Shape {
+    drawing: "{fins}<path d='{slice.outline()}'/>{slice.scales()}{eye}{rays}{badge}",
+    target: box_around_sign(place(x, y, sign_size)),
+  }
 }
 
 fn Slice.is_last(self) -> Bool { @pulse == @fish.name.size - 1 }

@@ -6,9 +6,11 @@ test "the slices of a fish meet edge to edge, across any rests" {
 test "a stray slice's sign is as large as it is in the whole fish" {
   fish = Fish { name: [:high, none, :low, none, :rise], pulse_width: each(8.0, 40.0, 90.0) }
   pulse = each(0, 2, 4)
-  (_, some(in_place)) =
-    fish.slice(pulse, :low, none).into_text().cut_text(" scale(") else panic("expected a sign")
-  expect fish.slice(pulse, :low, each(Drummer.all)).into_text().ends_with(" scale({in_place}")
+  (_, some(in_place)) = fish.slice(pulse, :low, none).drawing.into_text().cut_text(" scale(")
+    else panic("expected a sign")
+  expect fish.slice(pulse, :low, each(Drummer.all)).drawing
+    .into_text()
+    .ends_with(" scale({in_place}")
 }
 
 test "each stroke has a sign of its own" {

@@ -60,8 +60,7 @@ pub fn plate(picture: Str, drummer: Drummer) -> List<Printed> {
   var shapes = Map<Text, Shape>(), marks = List<Printed>()
   for line in lines.lines() {
     id = between(line, "href='#", "'")
-    drawn =
-      shapes.get_or_insert_by(id, () => shape(between(picture, "<g id='{id}'>", "\n")))
+    drawn = shapes.get_or_insert_by(id, () => shape(between(picture, "<g id='{id}'>", "\n")))
     (x, y) = (number(between(line, " x='", "'")), number(between(line, " y='", "'")))
     marks.push(Printed {
       drummer,
@@ -87,14 +86,14 @@ data Shape { stroke: Stroke, slice: Slice?, bounds: Bounds, sign: Bounds }
 
 fn shape(drawing: Str) -> Shape {
   [stroke] = Stroke.all.filter(each => drawing.contains(sign(each))) else panic("expected one sign")
-  place = numbers(between(drawing, "transform='translate(", "'"))
-  around_sign = around([-10.0, -12.0, 10.0, 12.0]).scaled(place[2], place[2]).moved(place[0], place[1])
+  place =
+    between(drawing.cut_text(sign(stroke)).1 else panic("expected a sign"), "transform='", "'")
+  around_sign = transformed(around([-10.0, -12.0, 10.0, 12.0]), place)
   paths = drawing.split_text("<path d='M").map(path => path.cut('\'').0)
   if drawing.starts_with("<g transform='rotate(") {
-    [turn, width, _] = numbers(between(drawing, "'", "'")) else panic("expected a turn and a scale")
-    way = if turn == 0.0 { 1.0 } else { -1.0 }
-    bounds = around(numbers(paths[1])).scaled(way * width, way)
-    return Shape { stroke, slice: none, bounds, sign: around_sign.scaled(way * width, way) }
+    posture = between(drawing, "'", "'")
+    bounds = transformed(around(numbers(paths[1])), posture)
+    return Shape { stroke, slice: none, bounds, sign: transformed(around_sign, posture) }
   }
 
   // A slice's outline runs along its back, in many short steps, and then curves once to its belly.
@@ -142,6 +141,23 @@ fn Bounds.scaled(self, x: F64, y: F64) -> Bounds {
   around([@left * x, @top * y, @right * x, @bottom * y])
 }
 
+// The cloth's shapes are only ever turned upside down.
+fn transformed(start: Bounds, transform: Str) -> Bounds {
+  var bounds = start
+  for step in transform.split(')').filter(step => not step.is_blank()).reversed() {
+    bounds = match (step.trim().cut('(').0, numbers(step)) {
+      ("translate", [x, y]) => bounds.moved(x, y)
+      ("scale", [size]) => bounds.scaled(size, size)
+      ("scale", [x, y]) => bounds.scaled(x, y)
+      ("rotate", [turn]) if turn == 0.0 => bounds
+      ("rotate", [turn]) if turn == 180.0 => bounds.scaled(-1.0, -1.0)
+      else => panic("can't follow {step}")
+    }
+  }
+
+  bounds
+}
+
 fn Bounds.overlaps(self, other: Bounds) -> Bool {
   @left < other.right and other.left < @right and @top < other.bottom and other.top < @bottom
 }
@@ -155,9 +171,26 @@ pub data Captioned { bounds: Bounds, caption: Text }
 
 // Returns them from the bottom of the pile to its top.
 pub fn pile(picture: Str) -> List<Captioned> {
-  (plate(picture, :indigo) + plate(picture, :ochre)).map(mark => {
+  var all = (plate(picture, :indigo) + plate(picture, :ochre)).map(mark => {
     Captioned { bounds: mark.bounds, caption: mark.caption }
   })
+
+  (_, some(targets)) = picture.cut_text("<g id='targets' fill='none' pointer-events='all'>\n")
+    else panic("expected targets")
+  var boxes = Map<Text, Bounds>()
+  for line in targets.trim_suffix("</g>\n</svg>\n").lines() {
+    id = between(line, "href='#", "'")
+    box = boxes.get_or_insert_by(id, () => target(between(picture, "<g id='{id}'>", "\n")))
+    (x, y) = (number(between(line, " x='", "'")), number(between(line, " y='", "'")))
+    all.push(Captioned { bounds: box.moved(x, y), caption: between(line, "<title>", "<") })
+  }
+
+  all
+}
+
+fn target(drawing: Str) -> Bounds {
+  [left, top, right, bottom, _] = numbers(between(drawing, "d='", "'")) else panic("expected a box")
+  transformed(Bounds { left, top, right, bottom }, between(drawing, "transform='", "'"))
 }
 
 // Returns each caption that might be shown when the pointer is somewhere in these bounds.
