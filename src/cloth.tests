@@ -263,6 +263,12 @@ test "that holds in the shortest round and in a very long one, at every extreme"
   expect_own_caption_on_each_sign(Drift(samples.composed("{water}\nname Ni = HL/\n{lines}")))
 }
 
+test "a six-minute cloth doesn't open as a sliver" {
+  written = samples.rains().birth
+  long = birth.Birth { ..written, indigo: [birth.Repeat { ..written.indigo[0], times: 100 }] }
+  expect printed.pixels_wide(svg(composer.compose(long))) >= 1000.0
+}
+
 test "a title can't break the picture" {
   night =
     Drift(samples.composed("title <b> & 'c'\nname <Ni> = HL/H\npraise p = LL\nindigo p\nochre p"))

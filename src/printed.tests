@@ -45,6 +45,15 @@ pub fn Printed.time_ms(self) -> Int {
 
 pub fn height(picture: Str) -> F64 { number(between(picture, "viewBox='0 0 1400.0 ", "'")) }
 
+// How many pixels wide a browser draws the cloth, in a window that's 1400 by 900. It fits the whole
+// length into the picture's own size, or into the window if that isn't given.
+pub fn pixels_wide(picture: Str) -> F64 {
+  root = between(picture, "<svg ", ">")
+  across = if root.contains(" width='") { number(between(root, " width='", "'")) } else { 1400.0 }
+  down = if root.contains(" height='") { number(between(root, " height='", "'")) } else { 900.0 }
+  min(across, 1400.0 * down / height(picture))
+}
+
 // How far down the cloth the middle of the moon is.
 pub fn moon_y(picture: Str) -> F64? {
   (before, some(_)) = picture.cut_text(")' fill='#f7ecd2'>\n<circle r='612'") else return none
