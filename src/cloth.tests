@@ -269,6 +269,15 @@ test "a six-minute cloth doesn't open as a sliver" {
   expect printed.pixels_wide(svg(composer.compose(long))) >= 1000.0
 }
 
+test "every cloth opens at its head, and nearly fills the window's width" (
+  any_birth: AnyBirth,
+  boat: Listener,
+) {
+  picture = svg(Drift(any_birth.composed() else return, boat))
+  expect 1000.0 <= printed.pixels_wide(picture) <= 1380.0  // That leaves room for a scroll bar.
+  expect printed.pixels_above_head(picture) < 1.0
+}
+
 test "a title can't break the picture" {
   night =
     Drift(samples.composed("title <b> & 'c'\nname <Ni> = HL/H\npraise p = LL\nindigo p\nochre p"))

@@ -45,13 +45,23 @@ pub fn Printed.time_ms(self) -> Int {
 
 pub fn height(picture: Str) -> F64 { number(between(picture, "viewBox='0 0 1400.0 ", "'")) }
 
-// How many pixels wide a browser draws the cloth, in a window that's 1400 by 900. It fits the whole
-// length into the picture's own size, or into the window if that isn't given.
-pub fn pixels_wide(picture: Str) -> F64 {
+// The picture's size in pixels, in a window that's 1400 by 900. It fills that unless it has its own.
+fn size_in_window(picture: Str) -> (F64, F64) {
   root = between(picture, "<svg ", ">")
   across = if root.contains(" width='") { number(between(root, " width='", "'")) } else { 1400.0 }
   down = if root.contains(" height='") { number(between(root, " height='", "'")) } else { 900.0 }
+  (across, down)
+}
+
+// A browser fits the cloth's whole length into that size.
+pub fn pixels_wide(picture: Str) -> F64 {
+  (across, down) = size_in_window(picture)
   min(across, 1400.0 * down / height(picture))
+}
+
+// A picture that's taller than its cloth has the cloth in its middle, and so opens above the head.
+pub fn pixels_above_head(picture: Str) -> F64 {
+  (size_in_window(picture).1 - pixels_wide(picture) * height(picture) / 1400.0) / 2.0
 }
 
 // How far down the cloth the middle of the moon is.
