@@ -18,8 +18,9 @@ left out. `births/harvest.birth` and `births/flood.birth` are two more examples.
   praise is a leaf, and a stroke of the name is a slice of a fish. At the bend the slices make the
   fish whole. Away from it they slide along the row and stray from its line, indigo above and ochre
   below. An overprint is green, with each stroke's sign edged in its own dye. A moon is centred on
-  the rows where the name is heard, if there are any. In a browser, point at a mark's sign to see
-  its stroke and its time. No two signs overlap.
+  the rows where the name is heard, if there are any. In a browser it opens at its head, 1260
+  pixels wide, and scrolls down. Point at a mark's sign to see its stroke and its time. No two signs
+  overlap.
 
 The cloth is saved first. If saving the sound then fails, the new cloth stays, beside any older sound.
 

@@ -16,10 +16,10 @@ with open("page.html", "w") as file:
       const image = new Image();
       image.onload = () => {{
         const pen = new OffscreenCanvas(1400, 1400).getContext("2d");
-        pen.drawImage(image, 0, 0);
+        pen.drawImage(image, 0, 0, 1400, 1400 * image.height / image.width);
         document.body.textContent = `[${{pen.getImageData({x} + 1, {y} - 13, 28, 28).data}}]`;
       }};
-      image.src = "data:image/svg+xml," + encodeURIComponent({json.dumps(cloth.replace("<svg ", "<svg width='1400' "))});
+      image.src = "data:image/svg+xml," + encodeURIComponent({json.dumps(cloth)});
     </script>""")
 
 command = ["chromium", "--headless", "--no-sandbox", "--dump-dom", os.path.abspath("page.html")]

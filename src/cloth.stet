@@ -8,14 +8,19 @@ import ./layout { Layout, width }
 import ./lettering
 import ./motif { Fish, Shape, cotton, dye, number }
 
+// A browser shrinks a picture with no size of its own until its whole length fits the window. This
+// size leaves room for a scroll bar in one that's 1400 pixels wide.
+const pixels_per_unit = 0.9
+
 pub fn svg(night: Drift) -> Text {
   page = Layout(night)
   name = night.score.birth.name
   colours = Ground.for_name(name)
   fine = motif.fineness(page.pulse_width)
   size = "{number(width)} {number(page.height())}"
+  (across, down) = (number(pixels_per_unit * width), number(pixels_per_unit * page.height()))
   picture: Html = """
-    <svg xmlns='http://www.w3.org/2000/svg' viewBox='0 0 {size}' stroke-linejoin='round' color='transparent'>
+    <svg xmlns='http://www.w3.org/2000/svg' viewBox='0 0 {size}' width='{across}' height='{down}' style='margin: auto' stroke-linejoin='round' color='transparent'>
     <title>{night.score.birth.title}</title>
     <defs>
     {colours.patterns()}

@@ -45,7 +45,8 @@ pub fn Printed.time_ms(self) -> Int {
 
 pub fn height(picture: Str) -> F64 { number(between(picture, "viewBox='0 0 1400.0 ", "'")) }
 
-// The picture's size in pixels, in a window that's 1400 by 900. It fills that unless it has its own.
+// The picture's size in pixels, in a window that's 1400 by 900. It fills that unless it has its
+// own.
 fn size_in_window(picture: Str) -> (F64, F64) {
   root = between(picture, "<svg ", ">")
   across = if root.contains(" width='") { number(between(root, " width='", "'")) } else { 1400.0 }
