@@ -163,4 +163,5 @@ comes before anything is saved, but the check itself is only tested.
   SVG's marks both ways, and picks out the name by its pitches. Where the other drum doesn't cover a
   stroke, it also hears which drum and stroke it is.
 - Reading the notation and the options, the report, the timbres and the rest of the picture.
-  `slow/overprint.py` looks at one overprint as Chromium draws it.
+  `slow/overprint.py` looks at one overprint as Chromium draws it, and `slow/browser.py` opens five
+  cloths there and points at every sign.
