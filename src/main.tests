@@ -407,3 +407,22 @@ test "a deal isn't passed over for a slip that the river can't cause" with scena
     expect run_command("short --svg short.svg") == CommandResult { stdout: short_report }
   })
 }
+
+test "a title keeps a # that's part of a word, in the report and on the cloth" with scenarios {
+  with_tool(() => {
+    usual = "A daughter, born in the first rains"
+    (lines, title) = each(
+      ("Baby #2  # the family's own words", "Baby #2"),
+      (
+        "#1 daughter, who cries in C#\n#a comment\npulse 150#as usual",
+        "#1 daughter, who cries in C#",
+      ),
+    )
+
+    scenarios.write_file("titled", rains_with(usual, lines))
+    expect run_command("titled --svg cloth")
+      == CommandResult { stdout: rains_report.replace(usual, title) }
+    picture = scenarios.read_file("cloth") else panic("expected a cloth")
+    expect picture.contains(">{title}</text>") and picture.contains("<title>{title}</title>")
+  })
+}
