@@ -35,6 +35,39 @@ test "the title, the pulse, the river and the share may be left out" {
   expect plain.share is none
 }
 
+table Piece | text: Str {
+  hash      | "#"
+  letter    | "C"
+  digit     | "2"
+  keyword   | "title"
+  accent    | "é"
+}
+
+type Word = List<Piece> where it.size > 0 and it != [:hash]
+
+test "a title reads back as it's written, up to a # that stands alone" (
+  first: Word,
+  others: List<Word>,
+) {
+  words = ([first].list() + others).map(word => word.map(piece => piece.text).join(""))
+  space = each(" ", "\t ")
+  comment = each("", "#", "# Who's #1? # \u{1b}")
+  line = "{each("", space)}title{space}{words.join(space)}{space}{comment}"
+  expect parse(whole.replace("title  Born in the rains   # A comment.", line)).title
+    == words.join(" ")
+}
+
+test "on any other line, any # begins a comment" {
+  comment = each("#", "#2", "#title x", " #x")
+  lines =
+    whole.lines().map(line => if line.starts_with("title") { copy line } else { line + comment })
+  expect parse(lines.join("\n")) == parse(whole)
+}
+
+test "a comment isn't a title" {
+  expect complaint(each("title # Later.", "title#2")) == "1: expected something after 'title'"
+}
+
 test "marks read back as they're spelled" (first: Mark, others: List<Mark>) {
   var marks = copy others
   marks.insert(0, first)
