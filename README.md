@@ -77,8 +77,11 @@ The drum language is invented, and stands for no real one.
 | `pulse N` | Optional: milliseconds for each mark of praise, from 100 to 250, or else 150. The name goes at half that speed. |
 | `river N` | Optional: metres between the drums, from 300 to 1500, or else 450. |
 
-Lines go in any order, and `#` begins a comment. The exit code is 1 if the birth has a mistake or
-its name can't be hidden, and 2 for a wrong option or a file that can't be read or saved.
+Lines go in any order, and `#` begins a comment. In a title's text it only does so if it stands alone
+as a word, so `title Baby #2  # her own words` gives "Baby #2".
+
+The exit code is 1 if the birth has a mistake or its name can't be hidden, and 2 for a wrong option
+or a file that can't be read or saved.
 
 ### Saying who plays the name
 

@@ -51,9 +51,16 @@ pub fn parse(text: Str) -> Birth {
 fn missing(message: Str) -> Mistake { Mistake { line: none, message } }
 fn bad(message: Str) -> BadLine { BadLine { message } }
 
+// Any # begins a comment, except in a title's text, where it has to stand alone as a word.
+fn words_before_comment(line: Str) -> List<Str> {
+  var words = line.words().list()
+  if words.first() != "title" { return line.cut('#').0.words().list() }
+  if words.find("#") is some(comment) { words.truncate(comment) }
+  words
+}
+
 fn Draft.read_line(edit self, number: Int, line: Str) {
-  (before_comment, _) = line.cut('#')
-  statement = before_comment.words().list().join(" ")
+  statement = words_before_comment(line).join(" ")
   if statement.is_empty() { return }
   if statement.char_list().any(c => c.is_unsafe_to_print() or c is '\u{fffe}' | '\u{ffff}') {
     fail bad("this line has a character that can't be printed")
