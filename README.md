@@ -22,6 +22,8 @@ left out. `births/harvest.birth` and `births/flood.birth` are two more examples.
   pixels wide, and scrolls down. Point at a mark's sign to see its stroke and its time. No two signs
   overlap.
 
+A browser is slow to open a very long cloth: half a minute for a night of forty minutes.
+
 The cloth is saved first. If saving the sound then fails, the new cloth stays, beside any older sound.
 
 ## Choosing a passage
@@ -150,7 +152,7 @@ comes before anything is saved, but the check itself is only tested.
   name, and a boat moored from 38 to 62 hears it in every round. Read back from the SVG, each arrival
   has one mark, with its dye, its sign and its time. The fish is whole from 38 to 62, and has a plain
   gap or step wherever the drums are half a pulse out of step. No sign overlaps another, or is under
-  another stroke's caption.
+  another stroke's caption. The cloth opens at its head, at least 1000 pixels wide.
 - Generated births come with and without a share. A share changes nothing but who plays the name,
   and on any passage each slice of the fish is in the dye that the share gives it.
 - On a few births: a drum has one loudness and one side at each place, and the last stroke rings out.

@@ -1,5 +1,7 @@
 # Reviews
 
+The three bugs below have since been fixed, and so have the sliver and the `#` in a title.
+
 ## 2027-01-07, at 822ed87
 
 This looked where the review below didn't: mostly at the cloth as Chromium draws it. Two bugs were
