@@ -22,29 +22,24 @@ None.
     Two signs that overlapped would have to give both, so none may overlap.
 
 ## Other rules
-- A night has 24 rounds, or as many as the longer line of praise. A line that runs out starts again.
+- A night has 24 rounds, or as many as the longer line of praise.
+- A birth that would be drummed for over six hours is refused, since a WAV file holds little more.
+- A round is filled out with rests to fit the longest praise, and to outlast the greatest slip, which
+  is the most that the river puts one drum out of step with the other.
 - The bend takes a quarter of the drift, however long the night is.
-- A round is filled out with rests to fit the longest praise, and to outlast the greatest slip.
-- Without a share, the drummers take turns with the name's strokes. If that gives it away, up to 200
-  even deals are tried before the birth is refused.
-- A share is the only deal that's tried, and it's judged as any other is. If it gives the name away,
-  the birth is refused to every listener, with exit code 1 and no line number.
-- A deal gives the name away if the parts make it again when one has slipped by whole pulses. A slip
-  that's more than 30 ms beyond the most that the river causes, either way, doesn't count.
-- A stroke rings if its drummer rests on both sides of it, and is damped otherwise.
+- The name is heard when its strokes arrive with no others among them, with each gap right to 30 ms,
+  and with half a pulse clear on each side. The same stroke from both drums within 30 ms counts as
+  one, at the time of the first. It's heard at the bend if its strokes are in step to half a pulse,
+  and the boat is within places 33⅓ to 66⅔ at some time from its first stroke to its last.
+- A deal gives the name away if one part has all of it, if a boat going from 0 to 100 would hear it
+  off the bend even once, or if the parts make it again when one has slipped by whole pulses, up to
+  30 ms beyond the greatest slip that way. A share is the only deal that's tried. Without one, the
+  drummers take turns with the name's strokes, and up to 200 even deals are tried in all. If each
+  gives the name away, the birth is refused to every listener, with no line number.
+- A passage that's refused with both drums is accepted with `--only`.
 - The farther drummer plays harder all night, so that both are equally loud at the bend.
-- The name counts as heard when each gap in it is right to 30 ms, with half a pulse clear on each side.
-  The same stroke from both drums within 30 ms counts as one, at the time of the first.
-  A near miss doesn't count.
-- A saying is at the bend if its strokes are in step to half a pulse, and the boat is within places
-  33⅓ to 66⅔ at some time from its first stroke to its last.
-- A deal also gives the name away if a boat going from 0 to 100 would hear it off the bend, even
-  once. Any other passage that would hear it there is refused, and the name is never dealt again.
-- `--only` is accepted on a passage that's refused with both drums.
 - A slice strays from the line of its row if the drums are over 30 ms out of step where it's heard,
   even with `--only`. It's slimmer then, but its sign is as large.
-- The map has both villages and the bend's label, whichever drums are heard.
-- A birth that would be drummed for over six hours is refused, since a WAV file holds little more.
 - The name's label chooses the cloth's ground colour and crackle. A birth always gives the same files.
 - An output replaces a file that's there, but never the birth or the other output. Giving one file
   two jobs is refused before anything is saved. If two new names turn out to be one only when the
