@@ -24,7 +24,7 @@ pub fn svg(night: Drift) -> Text {
     <title>{night.score.birth.title}</title>
     <defs>
     {colours.patterns()}
-    {shapes(night, page)}</defs>
+    {definitions(night, page)}</defs>
     {colours.field(page, bend_y(night, page))}
     {ground.edges(page)}
     {lettering.print(night, page, colours)}
@@ -46,12 +46,30 @@ fn bend_y(night: Drift, page: Layout) -> F64? {
   (page.point(first_ms).y + page.point(last_ms).y) / 2.0
 }
 
-fn shapes(night: Drift, page: Layout) -> List<Html> {
+// Each shape is defined once, and placed wherever a stroke is printed in it. A slice of the fish
+// goes by its pulse in the round, and has one shape in its place and another when it strays.
+type ShapeId = leaf(Drummer, Stroke) | slice(Int) | stray(Int)
+
+// A shape is defined in two layers: what's printed, and what a browser's pointer finds.
+table Layer | prefix: Literal {
+  drawing   | ""
+  target    | "target-"
+}
+
+// This is an address and not a text, since markup doesn't let a text choose what a `<use>` shows.
+fn ShapeId.link(self, layer: Layer) -> Url {
+  match self {
+    :leaf(drummer, stroke) => "#{layer.prefix}leaf-{Int(drummer)}-{Int(stroke)}"
+    :slice(pulse) => "#{layer.prefix}name-{pulse}"
+    :stray(pulse) => "#{layer.prefix}stray-{pulse}"
+  }
+}
+
+fn definitions(night: Drift, page: Layout) -> List<Html> {
   var all = List<Html>()
   for drummer in Drummer.all {
     for stroke in Stroke.all {
-      leaf = motif.leaf(drummer, stroke, page.pulse_width)
-      all.push(define("leaf-{Int(drummer)}-{Int(stroke)}", leaf))
+      all.push(define(:leaf(drummer, stroke), motif.leaf(drummer, stroke, page.pulse_width)))
     }
   }
 
@@ -59,16 +77,47 @@ fn shapes(night: Drift, page: Layout) -> List<Html> {
   for pulse, mark in fish.name {
     if mark is some(stroke) {
       player: Drummer = if night.score.indigo[pulse] is none { :ochre } else { :indigo }
-      all.push(define("name-{pulse}", fish.slice(pulse, stroke, none)))
-      all.push(define("stray-{pulse}", fish.slice(pulse, stroke, player)))
+      all.push(define(:slice(pulse), fish.slice(pulse, stroke, none)))
+      all.push(define(:stray(pulse), fish.slice(pulse, stroke, player)))
     }
   }
 
   all
 }
 
-fn define(id: Str, shape: Shape) -> Html {
-  "<g id='{id}'>{shape.drawing}</g>\n<g id='target-{id}'>{shape.target}</g>\n"
+fn define(id: ShapeId, shape: Shape) -> Html {
+  "{group(id.link(:drawing), shape.drawing)}{group(id.link(:target), shape.target)}"
+}
+
+fn group(link: Url, content: Html) -> Html { "<g id='{link.trim_prefix("#")}'>{content}</g>\n" }
+
+fn shape_for(night: Drift, arrival: Arrival) -> ShapeId {
+  in_round = arrival.pulse % night.score.round_size
+  if in_round >= night.score.name.size { return :leaf(arrival.drummer, arrival.stroke) }
+  if has_slipped(night, arrival.heard_ms) { :stray(in_round) } else { :slice(in_round) }
+}
+
+// A slip along the row can push a fish's slices together as well as pull them apart. So they also
+// stray from its line, wherever the drums are further out of step than the ear allows.
+fn has_slipped(night: Drift, heard_ms: Int) -> Bool {
+  night.score.water().slip_ms(night.progress(heard_ms)).abs() > ear.tolerance_ms
+}
+
+// Puts one layer of each arrival's shape at the moment that it's heard, with its caption.
+fn stamps(night: Drift, page: Layout, arrivals: [Arrival], layer: Layer) -> Html {
+  var all: Html = ""
+  for arrival in arrivals {
+    Arrival { drummer, stroke, heard_ms, .. } = arrival
+    link = shape_for(night, arrival).link(layer)
+    at = page.point(heard_ms)
+    (x, y) = (at.x.to_fixed(page.decimals()), number(at.y))
+    (seconds, ms) = (heard_ms / 1000, (heard_ms % 1000).zero_pad(3))
+    all.add(
+      "<use href='{link}' x='{x}' y='{y}'><title>{drummer.name} {stroke.name} at {seconds}.{ms} s</title></use>\n"
+    )
+  }
+
+  all
 }
 
 // Wherever both plates print, this lays a third colour over them, and puts back both strokes' signs
@@ -88,40 +137,16 @@ fn overprints(page: Layout) -> Html {
 
 fn plate(night: Drift, page: Layout, drummer: Drummer) -> Html {
   own = night.arrivals.filter(arrival => arrival.drummer == drummer)
-  marks = own.map(arrival => mark(night, page, arrival))
   line_width = number(2.0 * motif.fineness(page.pulse_width))
   """
     <g fill='{dye(drummer)}' stroke='#2a1a2e' stroke-width='{line_width}' opacity='0.9' style='mix-blend-mode: multiply'><g id='{drummer.name}'>
-    {marks}</g></g>
+    {stamps(night, page, own, :drawing)}</g></g>
     """
 }
 
 // A browser gives the caption of whatever is on top, so each sign has an unseen target above both
 // plates. No two of them overlap: the dyes are either in step, or on their own sides of the row.
 fn targets(night: Drift, page: Layout) -> Html {
-  all = night.arrivals.map(arrival => mark(night, page, arrival, "target-"))
+  all = stamps(night, page, night.arrivals, :target)
   "<g id='targets' fill='none' pointer-events='all'>\n{all}</g>"
-}
-
-// Places the arrival's shape, or whatever is defined with this prefix to that shape's id.
-fn mark(night: Drift, page: Layout, arrival: Arrival, prefix: Literal = "") -> Html {
-  Arrival { drummer, stroke, heard_ms, .. } = arrival
-  at = page.point(heard_ms)
-  (x, y) = (at.x.to_fixed(page.decimals()), number(at.y))
-  seconds = "{heard_ms / 1000}.{(heard_ms % 1000).zero_pad(3)}"
-  caption: Html = "<title>{drummer.name} {stroke.name} at {seconds} s</title>"
-  in_round = arrival.pulse % night.score.round_size
-  if in_round >= night.score.name.size {
-    "<use href='#{prefix}leaf-{Int(drummer)}-{Int(stroke)}' x='{x}' y='{y}'>{caption}</use>\n"
-  } else if has_slipped(night, heard_ms) {
-    "<use href='#{prefix}stray-{in_round}' x='{x}' y='{y}'>{caption}</use>\n"
-  } else {
-    "<use href='#{prefix}name-{in_round}' x='{x}' y='{y}'>{caption}</use>\n"
-  }
-}
-
-// A slip along the row can push a fish's slices together as well as pull them apart. So they also
-// stray from its line, wherever the drums are further out of step than the ear allows.
-fn has_slipped(night: Drift, heard_ms: Int) -> Bool {
-  night.score.water().slip_ms(night.progress(heard_ms)).abs() > ear.tolerance_ms
 }
