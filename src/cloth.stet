@@ -7,20 +7,22 @@ import ./ground { Ground }
 import ./layout { Layout, width }
 import ./lettering
 import ./motif { Fish, Shape, cotton, dye, number }
+import ./overprint
 
 // A browser shrinks a picture with no size of its own until its whole length fits the window. This
 // size leaves room for a scroll bar in one that's 1400 pixels wide.
 const pixels_per_unit = 0.9
 
+// The layers go from the bottom up: the ground and its lettering, the wax, the two dyes and their
+// overprints, the crackle that runs over them all, and the pointer's unseen targets.
 pub fn svg(night: Drift) -> Text {
   page = Layout(night)
   name = night.score.birth.name
   colours = Ground.for_name(name)
-  fine = motif.fineness(page.pulse_width)
   size = "{number(width)} {number(page.height())}"
   (across, down) = (number(pixels_per_unit * width), number(pixels_per_unit * page.height()))
   picture: Html = """
-    <svg xmlns='http://www.w3.org/2000/svg' viewBox='0 0 {size}' width='{across}' height='{down}' style='margin: auto' stroke-linejoin='round' color='transparent'>
+    <svg xmlns='http://www.w3.org/2000/svg' viewBox='0 0 {size}' width='{across}' height='{down}' style='margin: auto' stroke-linejoin='round' color='{overprint.no_edge}'>
     <title>{night.score.birth.title}</title>
     <defs>
     {colours.patterns()}
@@ -28,10 +30,10 @@ pub fn svg(night: Drift) -> Text {
     {colours.field(page, bend_y(night, page))}
     {ground.edges(page)}
     {lettering.print(night, page, colours)}
-    <g fill='{cotton}' stroke='{cotton}' stroke-width='{number(10.0 * fine)}'><use href='#indigo'/><use href='#ochre'/></g>
+    {wax(page)}
     {plate(night, page, :indigo)}
     {plate(night, page, :ochre)}
-    {overprints(page)}
+    {overprint.draw(page)}
     {colours.finish(page, ground.seed_of(name))}
     {targets(night, page)}
     </svg>
@@ -46,22 +48,64 @@ fn bend_y(night: Drift, page: Layout) -> F64? {
   (page.point(first_ms).y + page.point(last_ms).y) / 2.0
 }
 
+// The wax keeps the ground's colour away from the marks. It's both plates again, in cotton and a
+// little wider, so the dyes print true and each mark has a pale rim.
+fn wax(page: Layout) -> Html {
+  line_width = number(10.0 * motif.fineness(page.pulse_width))
+  "<g fill='{cotton}' stroke='{cotton}' stroke-width='{line_width}'><use href='#indigo'/><use href='#ochre'/></g>"
+}
+
+// One drummer's marks. The dye is set outside the group that has the id, so that the wax and the
+// overprints can show that group again in their own colours.
+fn plate(night: Drift, page: Layout, drummer: Drummer) -> Html {
+  own = night.arrivals.filter(arrival => arrival.drummer == drummer)
+  line_width = number(2.0 * motif.fineness(page.pulse_width))
+  """
+    <g fill='{dye(drummer)}' stroke='#2a1a2e' stroke-width='{line_width}' opacity='0.9' style='mix-blend-mode: multiply'><g id='{drummer.name}'>
+    {stamps(night, page, own, :drawing)}</g></g>
+    """
+}
+
+// A browser gives the caption of whatever is on top, so each sign has an unseen target above both
+// plates. No two of them overlap: the dyes are either in step, or on their own sides of the row.
+fn targets(night: Drift, page: Layout) -> Html {
+  all = stamps(night, page, night.arrivals, :target)
+  "<g id='targets' fill='none' pointer-events='all'>\n{all}</g>"
+}
+
+// Puts one piece of each arrival's shape at the moment that it's heard, with its caption.
+fn stamps(night: Drift, page: Layout, arrivals: [Arrival], piece: Piece) -> Html {
+  var all: Html = ""
+  for arrival in arrivals {
+    Arrival { drummer, stroke, heard_ms, .. } = arrival
+    link = shape_for(night, arrival).link(piece)
+    at = page.point(heard_ms)
+    (x, y) = (at.x.to_fixed(page.decimals()), number(at.y))
+    (seconds, ms) = (heard_ms / 1000, (heard_ms % 1000).zero_pad(3))
+    all.add(
+      "<use href='{link}' x='{x}' y='{y}'><title>{drummer.name} {stroke.name} at {seconds}.{ms} s</title></use>\n"
+    )
+  }
+
+  all
+}
+
 // Each shape is defined once, and placed wherever a stroke is printed in it. A slice of the fish
 // goes by its pulse in the round, and has one shape in its place and another when it strays.
 type ShapeId = leaf(Drummer, Stroke) | slice(Int) | stray(Int)
 
-// A shape is defined in two layers: what's printed, and what a browser's pointer finds.
-table Layer | prefix: Literal {
+// A shape has two pieces: what's printed, and what a browser's pointer finds.
+table Piece | prefix: Literal {
   drawing   | ""
   target    | "target-"
 }
 
 // This is an address and not a text, since markup doesn't let a text choose what a `<use>` shows.
-fn ShapeId.link(self, layer: Layer) -> Url {
+fn ShapeId.link(self, piece: Piece) -> Url {
   match self {
-    :leaf(drummer, stroke) => "#{layer.prefix}leaf-{Int(drummer)}-{Int(stroke)}"
-    :slice(pulse) => "#{layer.prefix}name-{pulse}"
-    :stray(pulse) => "#{layer.prefix}stray-{pulse}"
+    :leaf(drummer, stroke) => "#{piece.prefix}leaf-{Int(drummer)}-{Int(stroke)}"
+    :slice(pulse) => "#{piece.prefix}name-{pulse}"
+    :stray(pulse) => "#{piece.prefix}stray-{pulse}"
   }
 }
 
@@ -101,52 +145,4 @@ fn shape_for(night: Drift, arrival: Arrival) -> ShapeId {
 // stray from its line, wherever the drums are further out of step than the ear allows.
 fn has_slipped(night: Drift, heard_ms: Int) -> Bool {
   night.score.water().slip_ms(night.progress(heard_ms)).abs() > ear.tolerance_ms
-}
-
-// Puts one layer of each arrival's shape at the moment that it's heard, with its caption.
-fn stamps(night: Drift, page: Layout, arrivals: [Arrival], layer: Layer) -> Html {
-  var all: Html = ""
-  for arrival in arrivals {
-    Arrival { drummer, stroke, heard_ms, .. } = arrival
-    link = shape_for(night, arrival).link(layer)
-    at = page.point(heard_ms)
-    (x, y) = (at.x.to_fixed(page.decimals()), number(at.y))
-    (seconds, ms) = (heard_ms / 1000, (heard_ms % 1000).zero_pad(3))
-    all.add(
-      "<use href='{link}' x='{x}' y='{y}'><title>{drummer.name} {stroke.name} at {seconds}.{ms} s</title></use>\n"
-    )
-  }
-
-  all
-}
-
-// Wherever both plates print, this lays a third colour over them, and puts back both strokes' signs
-// but not their dots. Each sign is edged in its own dye, so that it can be read through the other.
-fn overprints(page: Layout) -> Html {
-  """
-    <mask id='in-indigo' style='mask-type: alpha'><use href='#indigo' fill='#fff' stroke-opacity='0'/></mask>
-    <mask id='in-ochre' style='mask-type: alpha'><use href='#ochre' fill='#fff' stroke-opacity='0'/></mask>
-    <g mask='url(#in-indigo)' pointer-events='none'><g mask='url(#in-ochre)' stroke-opacity='0'>
-    <rect width='{width}' height='{page.height()}' fill='{motif.both_dyes}'/>
-    <use href='#indigo' fill='none'/>
-    <use href='#ochre' fill='none' color='{motif.sign_edge(:ochre)}'/>
-    <use href='#indigo' fill-opacity='0' color='{motif.sign_edge(:indigo)}'/>
-    </g></g>
-    """
-}
-
-fn plate(night: Drift, page: Layout, drummer: Drummer) -> Html {
-  own = night.arrivals.filter(arrival => arrival.drummer == drummer)
-  line_width = number(2.0 * motif.fineness(page.pulse_width))
-  """
-    <g fill='{dye(drummer)}' stroke='#2a1a2e' stroke-width='{line_width}' opacity='0.9' style='mix-blend-mode: multiply'><g id='{drummer.name}'>
-    {stamps(night, page, own, :drawing)}</g></g>
-    """
-}
-
-// A browser gives the caption of whatever is on top, so each sign has an unseen target above both
-// plates. No two of them overlap: the dyes are either in step, or on their own sides of the row.
-fn targets(night: Drift, page: Layout) -> Html {
-  all = stamps(night, page, night.arrivals, :target)
-  "<g id='targets' fill='none' pointer-events='all'>\n{all}</g>"
 }

@@ -37,8 +37,9 @@ pub fn number(value: F64) -> Text { value.to_fixed(1) }
 // Lines and signs shrink when a long round leaves little room for each pulse.
 pub fn fineness(pulse_width: F64) -> F64 { min(pulse_width / 42.0, 1.0) }
 
-// A diamond for high, a ring for low, and a bar that slopes as the bend does. It's edged in the
-// current colour, which is transparent except in an overprint.
+// A diamond for high, a ring for low, and a bar that slopes as the bend does. It sets its own fill
+// and its edge's opacity, and inherits the edge's colour, so that overprint.stet can show it
+// without the rest of its shape.
 pub fn sign(stroke: Stroke, x: F64, y: F64, size: F64) -> Html {
   outline = match stroke {
     :high => "M0-12 8 0 0 12-8 0Z"
