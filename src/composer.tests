@@ -167,7 +167,7 @@ test "that holds to the millisecond, either way" {
 
 fn expect_same_playing(played: Drift, boat: Listener) {
   night = listen(played, boat) catch _ {
-    expect boat.only is none and not boat.is_whole_drift()
+    expect boat.only is none and boat.passage() is not :whole
     return
   }
 

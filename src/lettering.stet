@@ -59,16 +59,18 @@ fn head(night: Drift, colours: Ground) -> Html {
 }
 
 // It's empty for the whole drift with both drums.
-fn describe(boat: Listener) -> Text {
+fn describe(listener: Listener) -> Text {
   var choices = List<Text>()
-  if boat.is_moored() {
-    choices.push("the boat is moored at {boat.from}")
-  } else if not boat.is_whole_drift() {
-    way = if boat.from < boat.to { "downstream" } else { "upstream" }
-    choices.push("the boat goes {way} from {boat.from} to {boat.to}")
+  match listener.passage() {
+    :whole => {}
+    :moored(place) => choices.push("the boat is moored at {place}")
+    :moving(from, to) => {
+      way = if from < to { "downstream" } else { "upstream" }
+      choices.push("the boat goes {way} from {from} to {to}")
+    }
   }
 
-  if boat.only is some(lone) { choices.push("only {lone.name} is heard") }
+  if listener.only is some(lone) { choices.push("only {lone.name} is heard") }
   choices.join(", and ")
 }
 
@@ -116,27 +118,33 @@ fn map(night: Drift, colours: Ground) -> Html {
     </g>
     <circle cx='{number(bend.x)}' r='44' fill='none' stroke='{colours.deep}' stroke-width='5'/>
     <text x='{number(bend.x - 56.0)}' y='7' font-size='22' text-anchor='end'>the bend, where the name is heard</text>
-    {villages}{passage(night, colours)}
+    {villages}{mark_passage(night, colours)}
     """
 }
 
 // An anchor at the mooring, or arrows along the stretch that's travelled. Ochre's name is close
 // to the bank, so these keep within 16 of the middle of the river.
-fn passage(night: Drift, colours: Ground) -> Html {
-  boat = night.listener
-  if boat.is_whole_drift() { return "" }
-
-  start = pair(on_river(night, F64(boat.from)))
-  if boat.is_moored() {
-    return """
-      <g id='mooring' transform='translate({start})' stroke='{colours.deep}' stroke-width='2.5' stroke-linecap='round'><circle r='14.5' fill='{cotton}'/><path d='M0-9V9M-4-5H4M-8 2Q-7 8 0 9 7 8 8 2' fill='none'/></g>
-      """
+fn mark_passage(night: Drift, colours: Ground) -> Html {
+  match night.listener.passage() {
+    :whole => ""
+    :moored(place) => anchor(night, place, colours)
+    :moving(from, to) => route(night, from, to, colours)
   }
+}
 
-  travelled = stretch(night, boat.from, boat.to)
-  way = (boat.to - boat.from).sign()
-  arrows = List.filled_by(max((boat.to - boat.from).abs() / arrow_spacing, 1), nth => {
-    arrow(night, boat.to - way * nth * arrow_spacing, way)
+fn anchor(night: Drift, place: Int, colours: Ground) -> Html {
+  mooring = pair(on_river(night, F64(place)))
+  """
+    <g id='mooring' transform='translate({mooring})' stroke='{colours.deep}' stroke-width='2.5' stroke-linecap='round'><circle r='14.5' fill='{cotton}'/><path d='M0-9V9M-4-5H4M-8 2Q-7 8 0 9 7 8 8 2' fill='none'/></g>
+    """
+}
+
+fn route(night: Drift, from: Int, to: Int, colours: Ground) -> Html {
+  start = pair(on_river(night, F64(from)))
+  travelled = stretch(night, from, to)
+  way = (to - from).sign()
+  arrows = List.filled_by(max((to - from).abs() / arrow_spacing, 1), nth => {
+    arrow(night, to - way * nth * arrow_spacing, way)
   })
 
   """

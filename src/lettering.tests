@@ -53,7 +53,7 @@ test "the head names a chosen passage, and a lone drum" {
 test "the whole drift isn't named or marked" {
   parts = samples.rains()
   expect head(Drift(parts), :reed).into_text().ends_with("metres apart</text>")
-  expect passage(Drift(parts, Listener { only: :ochre }), :reed).into_text() == ""
+  expect mark_passage(Drift(parts, Listener { only: :ochre }), :reed).into_text() == ""
 }
 
 fn after(drawn: Str, start: Str) -> Str { drawn.cut_text(start).1 else panic("expected {start}") }

@@ -11,8 +11,14 @@ pub data Listener {
   only: Drummer? = none,  // Both drums are heard if it's none.
 }
 
-pub fn Listener.is_whole_drift(self) -> Bool { @from == 0 and @to == 100 }
-pub fn Listener.is_moored(self) -> Bool { @from == @to }
+// The three kinds of passage, which the report and the cloth each describe in their own words.
+pub type Passage = whole | moored(PlaceNumber) | moving(from: PlaceNumber, to: PlaceNumber)
+
+pub fn Listener.passage(self) -> Passage {
+  if @from == @to { return :moored(@from) }
+  if @from == 0 and @to == 100 { :whole } else { :moving(@from, @to) }
+}
+
 pub fn Listener.hears(self, drummer: Drummer) -> Bool { @only is none or @only == drummer }
 
 // Where the boat is at this time of a night, from 0 at indigo's landing to 1 at ochre's.
@@ -27,3 +33,6 @@ pub fn Listener.scaled_place(self, time_ms: Int, length_ms: Int) -> Int {
 
 expect [0, 250, 1000].map(ms => Listener { from: 80, to: 40 }.progress(ms, 1000)) == [0.8, 0.7, 0.4]
 expect Listener { from: 20, to: 20 }.progress(777, 1000) == 0.2
+expect Listener { only: :ochre }.passage() == :whole
+expect Listener { from: 0, to: 0 }.passage() == :moored(0)
+expect Listener { from: 100, to: 0 }.passage() == :moving(100, 0)

@@ -20,7 +20,7 @@ pub fn text(night: Drift) -> Text {
     {"the bend".pad_end(margin)}  {spell(parts.name)}
 
     The drums are {written.span} m apart, with a pulse of {written.pulse} ms. Ochre begins {wait_ms} ms after indigo.
-    {passage(night)} {lone_drum}{when_heard(night)}
+    {describe_passage(night)} {lone_drum}{when_heard(night)}
     """
 }
 
@@ -37,12 +37,13 @@ fn rounds_of(parts: Score, drummer: Drummer) -> Text {
   lines.join("\n")
 }
 
-fn passage(night: Drift) -> Text {
-  boat = night.listener
+fn describe_passage(night: Drift) -> Text {
   length = clock(night.length_ms)
-  if boat.is_whole_drift() { return "The drift takes {length}." }
-  if boat.is_moored() { return "The boat is moored at {boat.from} for {length}." }
-  "The boat goes from {boat.from} to {boat.to} in {length}."
+  match night.listener.passage() {
+    :whole => "The drift takes {length}."
+    :moored(place) => "The boat is moored at {place} for {length}."
+    :moving(from, to) => "The boat goes from {from} to {to} in {length}."
+  }
 }
 
 fn when_heard(night: Drift) -> Text {
