@@ -1,11 +1,10 @@
+import ./printed { after, between }
 import ./samples
 
 const inside_panel = 1060.0  // Between its dotted lines.
 
 fn font_size(words: Str) -> F64 {
-  drawn = line(words, 0.0, 56.0).into_text()
-  (_, some(rest)) = drawn.cut_text("font-size='") else panic("expected a size")
-  rest.cut('\'').0.to_float() else panic("expected a number")
+  printed.number(between(line(words, 0.0, 56.0).text(), "font-size='", "'"))
 }
 
 test "a title in Japanese, whose characters are square, stays in its panel" {
@@ -56,17 +55,13 @@ test "the whole drift isn't named or marked" {
   expect mark_passage(Drift(parts, Listener { only: :ochre }), :reed).into_text() == ""
 }
 
-fn after(drawn: Str, start: Str) -> Str { drawn.cut_text(start).1 else panic("expected {start}") }
-
-fn read_number(text: Str) -> F64 { text.to_float() else panic("expected a number") }
-
 fn read_point(text: Str) -> Point {
-  Point { x: read_number(text.cut(',').0), y: read_number(after(text, ",")) }
+  Point { x: printed.number(text.cut(',').0), y: printed.number(after(text, ",")) }
 }
 
 // The first line on the map is the river, which has a point for each place.
 fn first_line(drawn: Str) -> List<Point> {
-  after(drawn, "points='").cut('\'').0.words().map(word => read_point(word))
+  between(drawn, "points='", "'").words().map(word => read_point(word))
 }
 
 test "the map has an anchor at the mooring, or an arrow along the stretch travelled" {
@@ -85,7 +80,7 @@ test "the map has an anchor at the mooring, or an arrow along the stretch travel
     == if from < to { copy places[from..to + 1] } else { places[to..from + 1].reversed() }
 
   heading =
-    read_number(after(drawn, "translate({pair(places[to])}) rotate(").cut(')').0).to_radians()
+    printed.number(between(drawn, "translate({pair(places[to])}) rotate(", ")")).to_radians()
   before = travelled[travelled.size - 2]
   (across, down) = (places[to].x - before.x, places[to].y - before.y)
   expect across * heading.cos() + down * heading.sin() > 0.95 * across.hypot(down)

@@ -32,12 +32,25 @@ table sign(stroke: Stroke) -> Str {
   :fall => "d='M10 10H2L-10-10H-2Z'"
 }
 
-fn between(text: Str, start: Str, end: Str) -> Str {
-  (_, some(rest)) = text.cut_text(start) else panic("expected {start}")
-  rest.cut_text(end).0
+pub fn after(text: Str, start: Str) -> Str { text.cut_text(start).1 else panic("expected {start}") }
+
+pub fn between(text: Str, start: Str, end: Str) -> Str { after(text, start).cut_text(end).0 }
+
+pub fn number(text: Str) -> F64 { text.to_float() else panic("expected a number") }
+
+// A `<use>` line, which puts something that's defined elsewhere at a point, with a caption.
+data Use { id: Str, x: F64, y: F64, caption: Str }
+
+fn read_use(line: Str) -> Use {
+  Use {
+    id: between(line, "href='#", "'"),
+    x: number(between(line, " x='", "'")),
+    y: number(between(line, " y='", "'")),
+    caption: between(line, "<title>", "<"),
+  }
 }
 
-fn number(text: Str) -> F64 { text.to_float() else panic("expected a number") }
+fn definition(picture: Str, id: Str) -> Text { between(picture, "<g id='{id}'>", "\n") }
 
 pub fn Printed.time_ms(self) -> Int {
   between(@caption, " at ", " s").replace(".", "").to_int() else panic("expected a time")
@@ -79,16 +92,15 @@ pub fn plate(picture: Str, drummer: Drummer) -> List<Printed> {
 
   var shapes = Map<Text, Shape>(), marks = List<Printed>()
   for line in lines.lines() {
-    id = between(line, "href='#", "'")
-    drawn = shapes.get_or_insert_by(id, () => shape(between(picture, "<g id='{id}'>", "\n")))
-    (x, y) = (number(between(line, " x='", "'")), number(between(line, " y='", "'")))
+    Use { id, x, y, caption } = read_use(line)
+    drawn = shapes.get_or_insert_by(id, () => shape(definition(picture, id)))
     marks.push(Printed {
       drummer,
       stroke: drawn.stroke,
       slice: drawn.slice,
       x,
       y,
-      caption: between(line, "<title>", "<"),
+      caption,
       bounds: drawn.bounds.moved(x, y),
       sign: drawn.sign.moved(x, y),
     })
@@ -106,9 +118,8 @@ data Shape { stroke: Stroke, slice: Slice?, bounds: Bounds, sign: Bounds }
 
 fn shape(drawing: Str) -> Shape {
   [stroke] = Stroke.all.filter(each => drawing.contains(sign(each))) else panic("expected one sign")
-  place =
-    between(drawing.cut_text(sign(stroke)).1 else panic("expected a sign"), "transform='", "'")
-  around_sign = transformed(around([-10.0, -12.0, 10.0, 12.0]), place)
+  transform = between(after(drawing, sign(stroke)), "transform='", "'")
+  around_sign = transformed(around([-10.0, -12.0, 10.0, 12.0]), transform)
   paths = drawing.split_text("<path d='M").map(path => path.cut('\'').0)
   if drawing.starts_with("<g transform='rotate(") {
     posture = between(drawing, "'", "'")
@@ -195,14 +206,12 @@ pub fn pile(picture: Str) -> List<Captioned> {
     Captioned { bounds: mark.bounds, caption: mark.caption }
   })
 
-  (_, some(targets)) = picture.cut_text("<g id='targets' fill='none' pointer-events='all'>\n")
-    else panic("expected targets")
+  targets = after(picture, "<g id='targets' fill='none' pointer-events='all'>\n")
   var boxes = Map<Text, Bounds>()
   for line in targets.trim_suffix("</g>\n</svg>\n").lines() {
-    id = between(line, "href='#", "'")
-    box = boxes.get_or_insert_by(id, () => target(between(picture, "<g id='{id}'>", "\n")))
-    (x, y) = (number(between(line, " x='", "'")), number(between(line, " y='", "'")))
-    all.push(Captioned { bounds: box.moved(x, y), caption: between(line, "<title>", "<") })
+    Use { id, x, y, caption } = read_use(line)
+    box = boxes.get_or_insert_by(id, () => target(definition(picture, id)))
+    all.push(Captioned { bounds: box.moved(x, y), caption })
   }
 
   all
