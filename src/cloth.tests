@@ -192,14 +192,14 @@ test "on any passage, the fish looks broken where the drums are half a pulse out
   for boat in [Listener {}, chosen] { expect_fish_only_in_step(Drift(parts, boat)) }
 }
 
-test "that holds for every share of the first rains" {
+test "with any share of the first rains, the fish looks broken where the drums are out of step" {
   parts = samples.rains_shared(each(0..64)) catch :share_cannot_hide { return }
   for boat in [Listener {}, Listener { from: 25, to: 75 }] {
     expect_fish_only_in_step(Drift(parts, boat))
   }
 }
 
-test "that holds for a deal that changes drummer once, at every extreme" {
+test "a fish in two halves looks broken where the drums are out of step, at every extreme" {
   water = "pulse {each(100, 250)}\nriver {each(300, 1500)}"
   lines = "praise p = /{".".repeat(each(0, 60))}\nindigo p\nochre p x100"
   written = notation.parse("{water}\nname Ni = HL..\\H\n{lines}")
@@ -257,7 +257,7 @@ test "pointing anywhere on a sign gives its own stroke, and no other" (
   for boat in [Listener {}, chosen] { expect_own_caption_on_each_sign(Drift(parts, boat)) }
 }
 
-test "that holds in the shortest round and in a very long one, at every extreme" {
+test "each sign gives its own stroke in the shortest round and a very long one, at every extreme" {
   water = "pulse {each(100, 250)}\nriver {each(300, 1500)}"
   lines = "praise p = \\{each("", "LL\\\\".repeat(60))}\nindigo p\nochre p"
   expect_own_caption_on_each_sign(Drift(samples.composed("{water}\nname Ni = HL/\n{lines}")))

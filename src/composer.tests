@@ -159,7 +159,7 @@ test "a share is refused for a slip only if the river brings the name out with i
   }
 }
 
-test "that holds to the millisecond, either way" {
+test "a slip starts to refuse a share at just the millisecond that it brings the name out" {
   (slip, pulse, span) =
     each((-6, each(149..=151), each(489..=497)), (5, each(201..=205), each(316..=321)))
   expect_refusal_only_for_cause(slip, pulse, span)
@@ -193,7 +193,7 @@ test "every listener hears the same playing, and the name only at the bend" (
   expect_same_playing(Drift(any_birth.composed() else return), boat)
 }
 
-test "that holds for a birth that gives its name away on some passages" {
+test "where some passages are refused, the rest hear the same playing and no name off the bend" {
   played = compose(notation.parse(samples.wide))
   only: Drummer? = each(none, :indigo, :ochre)
   for from in 0..=100 by 5 {
