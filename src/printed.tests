@@ -232,54 +232,3 @@ pub fn captions_in(from_bottom: [Captioned], bounds: Bounds) -> List<Text> {
 
   shown
 }
-
-// Returns each run of slices that goes from an eye to a tail, with no joint wider than `gap`.
-pub fn whole_fish(in_order: [Printed], gap: F64) -> List<List<Printed>> {
-  var whole = List<List<Printed>>(), fish = List<Printed>()
-  for mark in in_order {
-    slice = mark.slice else continue
-    if slice.has_eye or not (fish.last() is some(last) and meet(last, mark, gap)) { fish.clear() }
-    if slice.has_eye or not fish.is_empty() { fish.push(mark) }
-    if slice.has_tail and not fish.is_empty() { whole.push(replace(edit fish, [])) }
-  }
-
-  whole
-}
-
-fn meet(left: Printed, right: Printed, gap: F64) -> Bool {
-  (some(before), some(after)) = (left.slice, right.slice) else return false
-  (left.x + before.back.x - right.x - after.front.x).abs() < gap
-    and left.y + before.back.y == right.y + after.front.y
-}
-
-// What the eye catches in a fish's outline, which is up to 116 tall.
-const plain_gap = 12.0
-const plain_step = 24.0
-
-// Returns each run of slices that goes from an eye to a tail with no plain gap or step. Slices that
-// overlap still look like one piece, however far they've slid.
-pub fn fish_at_a_glance(in_order: [Printed]) -> List<List<Printed>> {
-  var seen = List<List<Printed>>()
-  for row in in_order.filter(mark => mark.slice is not none).chunks_by(mark => mark.y) {
-    for head in row.filter(mark => mark.slice?.has_eye == true) {
-      var fish: List<Printed> = [head]
-      for mark in row {
-        if mark.x >= head.x and mark != head and fish.any(piece => run_together(piece, mark)) {
-          fish.push(mark)
-          if mark.slice?.has_tail == true {
-            seen.push(fish)
-            break
-          }
-        }
-      }
-    }
-  }
-
-  seen
-}
-
-fn run_together(left: Printed, right: Printed) -> Bool {
-  (some(before), some(after)) = (left.slice, right.slice) else return false
-  right.x + after.front.x - left.x - before.back.x < plain_gap
-    and (after.spine_y - before.spine_y).abs() < plain_step
-}
