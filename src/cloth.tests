@@ -121,7 +121,7 @@ test "pointing anywhere on a sign gives its own stroke, and no other" (
 }
 
 test "each sign gives its own stroke in the shortest round and a very long one, at every extreme" {
-  water = "pulse {each(100, 250)}\nriver {each(300, 1500)}"
+  water = samples.each_extreme()
   lines = "praise p = \\{each("", "LL\\\\".repeat(60))}\nindigo p\nochre p"
   expect_own_caption_on_each_sign(Drift(samples.composed("{water}\nname Ni = HL/\n{lines}")))
 }

@@ -1,6 +1,6 @@
 import ./birth { Drummer, Pulse, Span, spell }
 import ./notation
-import ./samples { AnyBirth, composed, with_share }
+import ./samples { AnyBirth, composed, downstream, far_upstream, just_upstream, with_share }
 
 test "a birth that can't keep its secret is refused" {
   expect composed(
@@ -21,38 +21,6 @@ test "a birth that wouldn't fit in a WAV file is refused" {
   ) fails Refusal.too_long
 }
 
-// In each of these births, the first deal makes the name at no whole-pulse slip. But the boat's
-// speed stretches or squeezes a long gap in the praise until it fits.
-const far_upstream = """
-  name Ni = H.....L/
-  river 1500
-  praise a = H............/
-  praise b = L
-  indigo a
-  ochre b
-  """
-
-// This one is within the middle third of the drift, where the drums are still out of step.
-const just_upstream = """
-  pulse 100
-  river 1500
-  name Ni = H......L/
-  praise a = .H................/
-  praise b = ................L
-  indigo b
-  ochre a
-  """
-
-const downstream = """
-  pulse 100
-  river 939
-  name Ni = H..........L..../
-  praise a = ........H................................/
-  praise b = .....................L
-  indigo b
-  ochre a
-  """
-
 // When the name would be heard with the first deal, in hundredths of the drift.
 fn heard_with_first_deal(text: Str) -> List<Int> {
   night = Drift(score.arrange(notation.parse(text), 0))
@@ -68,20 +36,26 @@ test "a deal is passed over if the moving boat would hear the name in the praise
 }
 
 test "a share is refused, and never dealt again, if it gives the name away" {
-  (text, initials) = each(
+  (text, share) = each(
     // One drummer has every stroke.
-    ("name Ni = HL/\\H\npraise p = LL\nindigo p\nochre p", each("iiiii", "ooooo")),
+    (
+      "name Ni = HL/\\H\npraise p = LL\nindigo p\nochre p",
+      each("indigo indigo indigo indigo indigo", "ochre ochre ochre ochre ochre"),
+    ),
     // Ochre's praise ends with the one stroke that ochre lacks.
-    ("name Ni = HL/\\\npraise p = LL\npraise q = /H\nindigo p\nochre q", "iooo"),
+    (
+      "name Ni = HL/\\\npraise p = LL\npraise q = /H\nindigo p\nochre q",
+      "indigo ochre ochre ochre",
+    ),
     // The drums lock again when one has slipped past the other.
-    ("name Ni = HHHH\npraise p = //\nindigo p\nochre p", "ioio"),
+    ("name Ni = HHHH\npraise p = //\nindigo p\nochre p", "indigo ochre indigo ochre"),
     // Only the moving boat would hear it.
-    (far_upstream[..], "ioi"),
+    (far_upstream[..], "indigo ochre indigo"),
   )
 
   written = notation.parse(text)
   expect compose(written).score.birth == written
-  expect compose(with_share(written, initials)) fails Refusal.share_cannot_hide
+  expect compose(with_share(written, share)) fails Refusal.share_cannot_hide
 }
 
 test "a birth is refused if no deal keeps the name from the moving boat" {

@@ -1,6 +1,6 @@
 import ./birth { Drummer }
 import ./notation
-import ./samples { AnyBirth }
+import ./samples { AnyBirth, InBend }
 import ./score
 
 fn hear(strokes: [(Stroke, Int)]) -> List<Int> {
@@ -86,16 +86,22 @@ test "the name is said in every round of the bend" (any_birth: AnyBirth) {
 
 // One drummer would play the whole name. In the last three, indigo's praise H H . H H L supplies
 // the strokes that are given to ochre.
-const telltale_shares = [0b000000, 0b111111, 0b000001, 0b110000, 0b110001]
+const telltale_shares: List<Text> = [
+  "indigo indigo indigo indigo indigo indigo",
+  "ochre ochre ochre ochre ochre ochre",
+  "indigo indigo indigo indigo indigo ochre",
+  "ochre ochre indigo indigo indigo indigo",
+  "ochre ochre indigo indigo indigo ochre",
+]
 
 test "however the name is shared, it's said all through the bend, and takes both drums" {
-  bits = each(0..64)
-  if telltale_shares.has(bits) {
-    expect samples.rains_shared(bits) fails :share_cannot_hide
+  share = each(samples.every_share(6))
+  if telltale_shares.has(share) {
+    expect samples.rains_with_share(share) fails :share_cannot_hide
     return
   }
 
-  parts = samples.rains_shared(bits)
+  parts = samples.rains_with_share(share)
   night = Drift(parts)
   expect_name_in_each_round_of_bend(night)
   for start_ms in sayings(parts.birth, night.arrivals) {
@@ -113,7 +119,7 @@ test "however the name is shared, it's said all through the bend, and takes both
 }
 
 test "a long night has the name all through its bend, and nowhere else, at every extreme" {
-  water = "pulse {each(100, 250)}\nriver {each(300, 1500)}"
+  water = samples.each_extreme()
   lines = "indigo p\nochre p x{each(25, 1000)}"
   night = Drift(samples.composed("{water}\nname Ni = H.....L/H\npraise p = LL\n{lines}"))
   expect_name_in_each_round_of_bend(night)
@@ -129,8 +135,6 @@ test "the last sayings of a fading lock are still at the bend" {
   written = notation.parse("{water}\nname Ni = {each("HL/", "H.........L/")}\n{lines}")
   expect hears_name_only_at_bend(Drift(score.arrange(written, each(0, 1))))
 }
-
-type InBend = Int where 38 <= it <= 62
 
 test "moored from 38 to 62, the name is heard in every round" (
   any_birth: AnyBirth,

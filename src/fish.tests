@@ -10,7 +10,7 @@ import ./ear
 import ./listener { Listener }
 import ./notation
 import ./printed { Printed }
-import ./samples { AnyBirth }
+import ./samples { AnyBirth, InBend }
 
 // Returns each run of slices that goes from an eye to a tail, with every joint level and right to a
 // fifth of a pulse.
@@ -67,8 +67,6 @@ fn run_together(left: Printed, right: Printed) -> Bool {
 
 // Where the fish is whole.
 
-type InBend = Int where 38 <= it <= 62
-
 test "from 38 to 62, every round has a whole fish" (any_birth: AnyBirth, from: InBend, to: InBend) {
   parts = any_birth.composed() else return
   for boat in [Listener { from: 38, to: 62 }, Listener { from, to }] {
@@ -123,13 +121,18 @@ test "on any passage, a whole fish takes both dyes and is near the bend" (
 }
 
 test "the fish is whole only at the bend, even if one dye has just one slice of it" {
-  expect_fish_only_at_bend(
-    Drift(samples.rains_shared(each(0b100000, 0b111110, 0b001000, 0b000111)))
+  share = each(
+    "ochre indigo indigo indigo indigo indigo",
+    "ochre ochre ochre ochre ochre indigo",
+    "indigo indigo ochre indigo indigo indigo",
+    "indigo indigo indigo ochre ochre ochre",
   )
+
+  expect_fish_only_at_bend(Drift(samples.rains_with_share(share)))
 }
 
 test "a long night has its fish at the bend, at every extreme" {
-  water = "pulse {each(100, 250)}\nriver {each(300, 1500)}"
+  water = samples.each_extreme()
   expect_fish_only_at_bend(
     Drift(samples.composed("{water}\nname Ni = H..L/H\npraise p = LL\nindigo p x400\nochre p"))
   )
@@ -138,7 +141,8 @@ test "a long night has its fish at the bend, at every extreme" {
 // Where it looks broken.
 
 test "far from the bend, a fish whose halves have slid together still looks broken" {
-  night = Drift(samples.rains_shared(0b000111), Listener { from: 80, to: 80 })
+  halved = samples.rains_with_share("indigo indigo indigo ochre ochre ochre")
+  night = Drift(halved, Listener { from: 80, to: 80 })
   expect fish_at_a_glance(printed.marks(svg(night))).size == 0
 }
 
@@ -167,16 +171,17 @@ test "on any passage, the fish looks broken where the drums are half a pulse out
 }
 
 test "with any share of the first rains, the fish looks broken where the drums are out of step" {
-  parts = samples.rains_shared(each(0..64)) catch :share_cannot_hide { return }
+  parts = samples.rains_with_share(each(samples.every_share(6))) catch :share_cannot_hide { return }
   for boat in [Listener {}, Listener { from: 25, to: 75 }] {
     expect_fish_only_in_step(Drift(parts, boat))
   }
 }
 
 test "a fish in two halves looks broken where the drums are out of step, at every extreme" {
-  water = "pulse {each(100, 250)}\nriver {each(300, 1500)}"
+  water = samples.each_extreme()
   lines = "praise p = /{".".repeat(each(0, 60))}\nindigo p\nochre p x100"
   written = notation.parse("{water}\nname Ni = HL..\\H\n{lines}")
-  shared = samples.with_share(written, each("iiio", "iioo", "oiii"))
-  expect_fish_only_in_step(composer.compose(shared))
+  share =
+    each("indigo indigo indigo ochre", "indigo indigo ochre ochre", "ochre indigo indigo indigo")
+  expect_fish_only_in_step(composer.compose(samples.with_share(written, share)))
 }

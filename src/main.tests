@@ -1,14 +1,10 @@
 // These tests run the real main on a simulated machine.
 import server/scenarios { CommandResult, run_command }
-import ./samples
-
-const rains: [u8] = embed "../births/rains.birth"
-const flood: [u8] = embed "../births/flood.birth"
-const harvest: [u8] = embed "../births/harvest.birth"
+import ./samples { flood_text, harvest_text, rains_text }
 
 fn with_tool(scene: fn()) {
   scenarios.run(main, autostart: false, () => {
-    scenarios.write_file("rains.birth", rains)
+    scenarios.write_file("rains.birth", rains_text())
     scene()
   })
 }
@@ -60,7 +56,7 @@ test "the birth is never overwritten" with scenarios {
     message = "drums: the birth and each output need a file of their own\n"
     expect run_command("rains.birth {each("--wav", "--svg")} ./rains.birth")
       == CommandResult { exit_code: 2, stderr: message }
-    expect scenarios.read_file_bytes("rains.birth") == copy rains
+    expect scenarios.read_file("rains.birth") == rains_text()
   })
 }
 
@@ -149,7 +145,7 @@ test "one drum can be heard alone on any passage, and lacks the name" with scena
     expect run_command("rains.birth --only indigo")
       == rains_ending("The drift takes 1:33. Only indigo is heard. The name is not heard.")
 
-    scenarios.write_file("harvest", harvest)
+    scenarios.write_file("harvest", harvest_text())
     moored = run_command("harvest --at 50 --only ochre --svg ochre.svg").stdout
     expect moored.ends_with(
       "\nThe boat is moored at 50 for 1:00. Only ochre is heard. The name is not heard.\n"
@@ -160,27 +156,16 @@ test "one drum can be heard alone on any passage, and lacks the name" with scena
   })
 }
 
-// Only a moving boat would hear this name in the praise.
-const given_away_adrift = """
-  pulse 100
-  river 1500
-  name Ni = H......L/
-  praise a = .H................/
-  praise b = ................L
-  indigo b
-  ochre a
-  """
-
 test "a birth that's refused is refused to every listener" with scenarios {
   with_tool(() => {
-    scenarios.write_file("plain", given_away_adrift)
+    scenarios.write_file("plain", samples.just_upstream)
     message = "drums: found no way to hide this name among this praise: try a longer name\n"
     expect run_command("plain {each("--from 0", "--at 50", "--only ochre")}")
       == CommandResult { exit_code: 1, stderr: message }
   })
 }
 
-const rains_shared = """
+const rains_shared_report = """
   A daughter, born in the first rains
   Nimowei Yaumoni = H L / . \\ L H
 
@@ -195,7 +180,7 @@ const rains_shared = """
 
   """
 
-const flood_shared = """
+const flood_shared_report = """
   A child, born after nine floods
   Momowei Niniyau Moni = L L / . H H \\ . L H
 
@@ -212,16 +197,16 @@ const flood_shared = """
 
 test "the report's rounds follow a share, below the name or above it" with scenarios {
   with_tool(() => {
-    scenarios.write_file("rains", concat([rains, "share ochre indigo indigo ochre indigo ochre\n"]))
-    expect run_command("rains --svg rains.svg") == CommandResult { stdout: rains_shared }
+    scenarios.write_file("rains", rains_text() + "share ochre indigo indigo ochre indigo ochre\n")
+    expect run_command("rains --svg rains.svg") == CommandResult { stdout: rains_shared_report }
 
     share = "share indigo ochre indigo indigo ochre indigo indigo ochre\n"
-    scenarios.write_file("flood", concat([share, flood]))
-    expect run_command("flood") == CommandResult { stdout: flood_shared }
+    scenarios.write_file("flood", share + flood_text())
+    expect run_command("flood") == CommandResult { stdout: flood_shared_report }
   })
 }
 
-const harvest_shared_moored = """
+const harvest_shared_moored_report = """
   A son, born on the threshing floor
   Weimo Niyau = / L . H \\
 
@@ -237,7 +222,7 @@ const harvest_shared_moored = """
 
   """
 
-const rains_halved_alone = """
+const rains_halved_alone_report = """
   A daughter, born in the first rains
   Nimowei Yaumoni = H L / . \\ L H
 
@@ -254,12 +239,12 @@ const rains_halved_alone = """
 
 test "a share is followed on a chosen passage, and with one drum" with scenarios {
   with_tool(() => {
-    scenarios.write_file("harvest", concat([harvest, "share ochre indigo indigo ochre\n"]))
-    expect run_command("harvest --at 50") == CommandResult { stdout: harvest_shared_moored }
+    scenarios.write_file("harvest", harvest_text() + "share ochre indigo indigo ochre\n")
+    expect run_command("harvest --at 50") == CommandResult { stdout: harvest_shared_moored_report }
 
-    scenarios.write_file("rains", concat([rains, "share indigo indigo indigo ochre ochre ochre\n"]))
+    scenarios.write_file("rains", rains_text() + "share indigo indigo indigo ochre ochre ochre\n")
     expect run_command("rains --from 80 --to 45 --only ochre")
-      == CommandResult { stdout: rains_halved_alone }
+      == CommandResult { stdout: rains_halved_alone_report }
   })
 }
 
@@ -310,9 +295,7 @@ test "a share that gives the name away is refused to every listener" with scenar
 }
 
 // The first rains, with one of its lines written another way.
-fn rains_with(line: Str, in_its_place: Str) -> Text {
-  (rains.utf8() else panic("the example is text")).replace(line, in_its_place)
-}
+fn rains_with(line: Str, in_its_place: Str) -> Text { rains_text().replace(line, in_its_place) }
 
 // These parts make the name again if ochre is 900 ms early.
 fn rains_in_threes() -> Text {

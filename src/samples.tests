@@ -1,30 +1,44 @@
-// Births for the tests to share.
+// The births and shares that more than one test file uses, and generated births.
 import ./birth { Birth, Drummer, Mark, Phrase, Pulse, Repeat, Span, Stroke, Times }
 import ./composer
 import ./notation
 import ./score { Score }
 
-const rains_text: [u8] = embed "../births/rains.birth"
+const rains_file: [u8] = embed "../births/rains.birth"
+const flood_file: [u8] = embed "../births/flood.birth"
+const harvest_file: [u8] = embed "../births/harvest.birth"
+
+pub fn rains_text() -> Text { text_of(rains_file) }
+pub fn flood_text() -> Text { text_of(flood_file) }
+pub fn harvest_text() -> Text { text_of(harvest_file) }
+
+fn text_of(file: [u8]) -> Text { file.utf8() else panic("an example is text") }
 
 pub fn composed(text: Str) -> Score { composer.compose(notation.parse(text)).score }
 
-pub fn rains() -> Score {
-  composed(rains_text.utf8() else panic("the example is text"))
+pub fn rains() -> Score { composed(rains_text()) }
+
+// Gives a birth a share, which is spelled as in the notation.
+pub fn with_share(written: Birth, words: Str) -> Birth {
+  share = words.words().map(word => Drummer.from_name(word) else panic("expected a drummer"))
+  Birth { ..written, share }
 }
 
-// Gives a birth a share, which is spelled with an i or an o for each stroke.
-pub fn with_share(written: Birth, initials: Str) -> Birth {
-  Birth {
-    ..written,
-    share: initials.bytes.map(c => if c == 'i' { Drummer.indigo } else { :ochre }),
-  }
+// Returns each way to share this many strokes.
+pub fn every_share(strokes: Int) -> List<Text> {
+  if strokes == 1 { return ["indigo", "ochre"] }
+  every_share(strokes - 1).flat_map(start => Drummer.all.map(last => "{start} {last.name}"))
 }
 
-// The first rains, with a bit for each of the name's six strokes: 0 for indigo and 1 for ochre.
-pub fn rains_shared(bits: Int) -> Score {
-  initials = bits.to_radix(2, 6).replace("0", "i").replace("1", "o")
-  composer.compose(with_share(rains().birth, initials)).score
+expect every_share(2) == ["indigo indigo", "indigo ochre", "ochre indigo", "ochre ochre"]
+expect Set.of(every_share(6)).size == 64
+
+pub fn rains_with_share(words: Str) -> Score {
+  composer.compose(with_share(rains().birth, words)).score
 }
+
+// The lines for a pulse and a river. A test that calls this runs at each extreme of both.
+pub fn each_extreme() -> Text { "pulse {each(100, 250)}\nriver {each(300, 1500)}" }
 
 // A boat going from 100 to 0 would hear this name away from the bend.
 pub const wide = """
@@ -36,6 +50,42 @@ pub const wide = """
   indigo far
   ochre late
   """
+
+// In these three, the first deal makes the name at no whole-pulse slip. But the boat's speed
+// stretches or squeezes a long gap in the praise until it fits. Only this one has a deal that's
+// safe.
+pub const far_upstream = """
+  name Ni Mowei = H . . . . . L /
+  river 1500
+  praise a = H . . . . . . . . . . . . /
+  praise b = L
+  indigo a
+  ochre b
+  """
+
+// This one is heard within the middle third of the drift, where the drums are still out of step.
+pub const just_upstream = """
+  pulse 100
+  river 1500
+  name Ni = H......L/
+  praise a = .H................/
+  praise b = ................L
+  indigo b
+  ochre a
+  """
+
+pub const downstream = """
+  pulse 100
+  river 939
+  name Ni = H..........L..../
+  praise a = ........H................................/
+  praise b = .....................L
+  indigo b
+  ochre a
+  """
+
+// The places from which every round is heard.
+pub type InBend = Int where 38 <= it <= 62
 
 type Few = u32 where 1 <= it <= 4
 type Many = u32 where 24 <= it <= 150

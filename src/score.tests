@@ -18,7 +18,7 @@ test "the drummers take turns with the name, and then play their praise" {
 }
 
 test "a share says who plays each stroke, and its rests take no turn" {
-  rains = compose(with_share(samples.rains().birth, "oiioio")).score
+  rains = samples.rains_with_share("ochre indigo indigo ochre indigo ochre")
   expect spell(rains.indigo[..25]) == `. . L . / . . . . . L . . . . H H . H H L . . . .`
   expect spell(rains.ochre[..25]) == `H . . . . . . . \ . . . H . . L L . / L . L L . .`
 }
@@ -75,12 +75,10 @@ test "the drummers don't take turns with a name of one repeated stroke" {
   expect letters(share) == "HH" and spell(share) is not "H . . . H . ." | ". . H . . . H"
 }
 
-// Every way to give each drummer two of four strokes.
-const even_deals: List<Text> = ["iioo", "ioio", "iooi", "oiio", "oioi", "ooii"]
-
-fn can_hide(written: Birth, deal: Str) -> Bool {
+// Builds the parts for a birth's share by hand, and judges them.
+fn can_hide(written: Birth) -> Bool {
   name = weave.spoken(written.name.marks)
-  dealt = weave.deal(name, deal.bytes.map(c => if c == 'i' { Drummer.indigo } else { :ochre }))
+  dealt = weave.deal(name, written.share else panic("expected a share"))
   praise = weave.praise_by_round(written.indigo, 24)
   indigo = weave.part(:indigo, dealt, praise, 15)
   ochre = weave.part(:ochre, dealt, praise, 15)
@@ -91,15 +89,16 @@ test "a name of four strokes is refused only if no even deal hides it" {
   name = List.filled_by(4, _ => each(Stroke.all).symbol).join("")
   written = notation.parse("name Ni = {name}\npraise p = HH.L\nindigo p\nochre p")
   is_composed = (compose(written).score.round_size == 15) catch _ { false }
-  expect is_composed == even_deals.any(deal => can_hide(written, deal))
+  even_deals = samples.every_share(4).filter(share => share.count("indigo") == 2)
+  expect is_composed == even_deals.any(deal => can_hide(with_share(written, deal)))
 }
 
 test "a share of four strokes is refused only if that deal doesn't hide them" {
   name = List.filled_by(4, _ => each(Stroke.all).symbol).join("")
   written = notation.parse("name Ni = {name}\npraise p = HH.L\nindigo p\nochre p")
-  for bits in 0..16 {
-    deal = bits.to_radix(2, 4).replace("0", "i").replace("1", "o")
-    is_composed = (compose(with_share(written, deal)).score.round_size == 15) catch _ { false }
-    expect is_composed == can_hide(written, deal)
+  for share in samples.every_share(4) {
+    shared = with_share(written, share)
+    is_composed = (compose(shared).score.round_size == 15) catch _ { false }
+    expect is_composed == can_hide(shared)
   }
 }
