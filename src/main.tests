@@ -9,6 +9,28 @@ fn with_tool(scene: fn()) {
   })
 }
 
+// The birth is refused with exit code 1, and nothing is printed or saved.
+fn expect_refusal(text: Str, message: Str, options: Str = "") {
+  scenarios.write_file("refused", text)
+  expect run_command("refused --svg cloth --wav sound {options}")
+    == CommandResult { exit_code: 1, stderr: "drums: {message}\n" }
+  expect_nothing_saved()
+}
+
+fn expect_nothing_saved() {
+  expect scenarios.read_file("cloth") is none and scenarios.read_file_bytes("sound") is none
+}
+
+const cannot_hide = "found no way to hide this name among this praise: try a longer name"
+
+const share_cannot_hide =
+  "with this share one drummer would play the whole name, or it would be heard away from the bend"
+
+// The first rains, with one of its lines written another way.
+fn rains_with(line: Str, in_its_place: Str) -> Text { rains_text().replace(line, in_its_place) }
+
+// Reading a birth, and reporting it.
+
 const rains_report = """
   A daughter, born in the first rains
   Nimowei Yaumoni = H L / . \\ L H
@@ -30,52 +52,77 @@ test "prints both parts, and when the name is heard" with scenarios {
   })
 }
 
+test "a title keeps a # that's part of a word, in the report and on the cloth" with scenarios {
+  with_tool(() => {
+    usual = "A daughter, born in the first rains"
+    (lines, title) = each(
+      ("Baby #2  # the family's own words", "Baby #2"),
+      (
+        "#1 daughter, who cries in C#\n#a comment\npulse 150#as usual",
+        "#1 daughter, who cries in C#",
+      ),
+    )
+
+    scenarios.write_file("titled", rains_with(usual, lines))
+    expect run_command("titled --svg cloth")
+      == CommandResult { stdout: rains_report.replace(usual, title) }
+    picture = scenarios.read_file("cloth") else panic("expected a cloth")
+    expect picture.contains(">{title}</text>") and picture.contains("<title>{title}</title>")
+  })
+}
+
+test "a mistake in the birth exits with 1, and gives its line" with scenarios {
+  with_tool(() => {
+    expect_refusal("\nname A = H", "line 2: a name needs a stroke for each drummer")
+  })
+}
+
+// Hiding the name.
+
 test "says why a name can't be hidden" with scenarios {
   with_tool(() => {
-    scenarios.write_file("loud", "name Ni = HL/\npraise p = HL./\nindigo p\nochre p")
-    message = "drums: the praise 'p' has the whole name in it, which no drummer may play\n"
-    expect run_command("loud") == CommandResult { exit_code: 1, stderr: message }
+    expect_refusal(
+      "name Ni = HL/\npraise p = HL./\nindigo p\nochre p",
+      "the praise 'p' has the whole name in it, which no drummer may play",
+    )
   })
 }
 
-test "a mistake in the birth exits with 1, and a missing file with 2" with scenarios {
+test "a birth that's refused is refused to every listener" with scenarios {
   with_tool(() => {
-    scenarios.write_file("bad", "\nname A = H")
-    expect run_command("bad") == CommandResult {
-      exit_code: 1,
-      stderr: "drums: line 2: a name needs a stroke for each drummer\n",
-    }
-
-    expect run_command("x")
-      == CommandResult { exit_code: 2, stderr: "drums: \"x\": no such file or folder\n" }
+    expect_refusal(samples.just_upstream, cannot_hide, each("--from 0", "--at 50", "--only ochre"))
   })
 }
 
-test "the birth is never overwritten" with scenarios {
+const short = """
+  name Nini Momo = H H L L
+  praise a = L H . H . .
+  praise b = . \\ \\ \\ / /
+  indigo a
+  ochre b
+  """
+
+const short_report = """
+  A child is born
+  Nini Momo = H H L L
+
+  indigo    H . H . . . . . . L H . H . . . .  a x1
+  ochre     . . . . L . L . . . \\ \\ \\ / / . .  b x1
+  the bend  H . H . L . L
+
+  The drums are 450 m apart, with a pulse of 150 ms. Ochre begins 331 ms after indigo.
+  The drift takes 1:04. The name is heard 8 times, from 0:23 to 0:42.
+
+  """
+
+test "a deal isn't passed over for a slip that the river can't cause" with scenarios {
   with_tool(() => {
-    message = "drums: the birth and each output need a file of their own\n"
-    expect run_command("rains.birth {each("--wav", "--svg")} ./rains.birth")
-      == CommandResult { exit_code: 2, stderr: message }
-    expect scenarios.read_file("rains.birth") == rains_text()
+    scenarios.write_file("short", short)
+    expect run_command("short --svg short.svg") == CommandResult { stdout: short_report }
   })
 }
 
-test "saves the cloth, and won't put the sound in the same file" with scenarios {
-  with_tool(() => {
-    expect run_command("rains.birth --svg out") == CommandResult { stdout: rains_report }
-    expect run_command("rains.birth --svg new --wav new").exit_code == 2
-    expect scenarios.read_file("out") is some(picture) and picture.ends_with("</svg>\n")
-  })
-}
-
-test "a sound that's already there survives being named as both outputs" with scenarios {
-  with_tool(() => {
-    scenarios.write_file("night.wav", "last night's sound")
-    expect run_command("rains.birth --wav night.wav --svg night.wav").exit_code == 2
-    is_kept = scenarios.read_file("night.wav") == "last night's sound"
-    expect is_kept
-  })
-}
+// Choosing a passage, or one drum.
 
 fn rains_ending(last_line: Str) -> CommandResult {
   CommandResult { stdout: "{rains_report.cut_text("The drift takes").0}{last_line}\n" }
@@ -100,6 +147,36 @@ test "a passage changes only the report's last line" with scenarios {
   })
 }
 
+test "one drum can be heard alone on any passage, and lacks the name" with scenarios {
+  with_tool(() => {
+    expect run_command("rains.birth --only indigo")
+      == rains_ending("The drift takes 1:33. Only indigo is heard. The name is not heard.")
+
+    scenarios.write_file("harvest", harvest_text())
+    moored = run_command("harvest --at 50 --only ochre --svg ochre.svg").stdout
+    expect moored.ends_with(
+      "\nThe boat is moored at 50 for 1:00. Only ochre is heard. The name is not heard.\n"
+    )
+
+    scenarios.write_file("wide", samples.wide)
+    expect run_command("wide --from 100 --to 0 --only indigo").exit_code == 0
+  })
+}
+
+test "a passage that would hear the name away from the bend is refused" with scenarios {
+  with_tool(() => {
+    scenarios.write_file("wide", samples.wide)
+    downstream = run_command("wide --from 0 --to 100")
+    expect downstream.exit_code == 0
+    expect downstream.stdout.ends_with(
+      "\nThe drift takes 2:04. The name is heard 7 times, from 0:46 to 1:17.\n"
+    )
+
+    message = "on this passage the name would be heard away from the bend"
+    expect_refusal(samples.wide, message, "--from 100 --to 0")
+  })
+}
+
 const wrong_options: List<Text> = [
   "--at 50 --to 50",
   "--from 0 --at 0",
@@ -119,51 +196,12 @@ test "a wrong choice exits with 2, and saves nothing" with scenarios {
     for options in wrong_options {
       ended = run_command("rains.birth --svg cloth --wav sound {options}")
       expect ended.exit_code == 2 and ended.stdout == ""
-      expect scenarios.read_file("cloth") is none and scenarios.read_file_bytes("sound") is none
+      expect_nothing_saved()
     }
   })
 }
 
-test "a passage that would hear the name away from the bend is refused" with scenarios {
-  with_tool(() => {
-    scenarios.write_file("wide", samples.wide)
-    downstream = run_command("wide --from 0 --to 100")
-    expect downstream.exit_code == 0
-    expect downstream.stdout.ends_with(
-      "\nThe drift takes 2:04. The name is heard 7 times, from 0:46 to 1:17.\n"
-    )
-
-    message = "drums: on this passage the name would be heard away from the bend\n"
-    expect run_command("wide --from 100 --to 0 --svg cloth --wav sound")
-      == CommandResult { exit_code: 1, stderr: message }
-    expect scenarios.read_file("cloth") is none and scenarios.read_file_bytes("sound") is none
-  })
-}
-
-test "one drum can be heard alone on any passage, and lacks the name" with scenarios {
-  with_tool(() => {
-    expect run_command("rains.birth --only indigo")
-      == rains_ending("The drift takes 1:33. Only indigo is heard. The name is not heard.")
-
-    scenarios.write_file("harvest", harvest_text())
-    moored = run_command("harvest --at 50 --only ochre --svg ochre.svg").stdout
-    expect moored.ends_with(
-      "\nThe boat is moored at 50 for 1:00. Only ochre is heard. The name is not heard.\n"
-    )
-
-    scenarios.write_file("wide", samples.wide)
-    expect run_command("wide --from 100 --to 0 --only indigo").exit_code == 0
-  })
-}
-
-test "a birth that's refused is refused to every listener" with scenarios {
-  with_tool(() => {
-    scenarios.write_file("plain", samples.just_upstream)
-    message = "drums: found no way to hide this name among this praise: try a longer name\n"
-    expect run_command("plain {each("--from 0", "--at 50", "--only ochre")}")
-      == CommandResult { exit_code: 1, stderr: message }
-  })
-}
+// Giving a share.
 
 const rains_shared_report = """
   A daughter, born in the first rains
@@ -256,13 +294,6 @@ const small = """
   ochre ferry
   """
 
-fn expect_refusal(text: Str, message: Str, options: Str = "") {
-  scenarios.write_file("small", text)
-  expect run_command("small --svg cloth --wav sound {options}")
-    == CommandResult { exit_code: 1, stderr: "drums: {message}\n" }
-  expect scenarios.read_file("cloth") is none and scenarios.read_file_bytes("sound") is none
-}
-
 test "a mistake in a share gives its line, and nothing is printed or saved" with scenarios {
   with_tool(() => {
     expect_refusal(
@@ -288,14 +319,11 @@ test "a share that gives the name away is refused to every listener" with scenar
   with_tool(() => {
     expect_refusal(
       "{small}\nshare {"indigo ".repeat(6)}",
-      "with this share one drummer would play the whole name, or it would be heard away from the bend",
+      share_cannot_hide,
       each("", "--at 50", "--only indigo", "--only ochre"),
     )
   })
 }
-
-// The first rains, with one of its lines written another way.
-fn rains_with(line: Str, in_its_place: Str) -> Text { rains_text().replace(line, in_its_place) }
 
 // These parts make the name again if ochre is 900 ms early.
 fn rains_in_threes() -> Text {
@@ -322,10 +350,7 @@ const threes_report = """
 
 test "a share is drummed until the river is wide enough to give it away" with scenarios {
   with_tool(() => {
-    expect_refusal(
-      "{rains_in_threes()}river 500",
-      "with this share one drummer would play the whole name, or it would be heard away from the bend",
-    )
+    expect_refusal("{rains_in_threes()}river 500", share_cannot_hide)
 
     scenarios.write_file("threes", rains_in_threes())
     expect run_command("threes") == CommandResult { stdout: threes_report }
@@ -363,49 +388,37 @@ test "a share is drummed if ochre is never late enough to give it away" with sce
   })
 }
 
-const short = """
-  name Nini Momo = H H L L
-  praise a = L H . H . .
-  praise b = . \\ \\ \\ / /
-  indigo a
-  ochre b
-  """
+// Files.
 
-const short_report = """
-  A child is born
-  Nini Momo = H H L L
-
-  indigo    H . H . . . . . . L H . H . . . .  a x1
-  ochre     . . . . L . L . . . \\ \\ \\ / / . .  b x1
-  the bend  H . H . L . L
-
-  The drums are 450 m apart, with a pulse of 150 ms. Ochre begins 331 ms after indigo.
-  The drift takes 1:04. The name is heard 8 times, from 0:23 to 0:42.
-
-  """
-
-test "a deal isn't passed over for a slip that the river can't cause" with scenarios {
+test "a missing birth exits with 2" with scenarios {
   with_tool(() => {
-    scenarios.write_file("short", short)
-    expect run_command("short --svg short.svg") == CommandResult { stdout: short_report }
+    expect run_command("x")
+      == CommandResult { exit_code: 2, stderr: "drums: \"x\": no such file or folder\n" }
   })
 }
 
-test "a title keeps a # that's part of a word, in the report and on the cloth" with scenarios {
+test "saves the cloth, and won't put the sound in the same file" with scenarios {
   with_tool(() => {
-    usual = "A daughter, born in the first rains"
-    (lines, title) = each(
-      ("Baby #2  # the family's own words", "Baby #2"),
-      (
-        "#1 daughter, who cries in C#\n#a comment\npulse 150#as usual",
-        "#1 daughter, who cries in C#",
-      ),
-    )
+    expect run_command("rains.birth --svg out") == CommandResult { stdout: rains_report }
+    expect run_command("rains.birth --svg new --wav new").exit_code == 2
+    expect scenarios.read_file("out") is some(picture) and picture.ends_with("</svg>\n")
+  })
+}
 
-    scenarios.write_file("titled", rains_with(usual, lines))
-    expect run_command("titled --svg cloth")
-      == CommandResult { stdout: rains_report.replace(usual, title) }
-    picture = scenarios.read_file("cloth") else panic("expected a cloth")
-    expect picture.contains(">{title}</text>") and picture.contains("<title>{title}</title>")
+test "the birth is never overwritten" with scenarios {
+  with_tool(() => {
+    message = "drums: the birth and each output need a file of their own\n"
+    expect run_command("rains.birth {each("--wav", "--svg")} ./rains.birth")
+      == CommandResult { exit_code: 2, stderr: message }
+    expect scenarios.read_file("rains.birth") == rains_text()
+  })
+}
+
+test "a sound that's already there survives being named as both outputs" with scenarios {
+  with_tool(() => {
+    scenarios.write_file("night.wav", "last night's sound")
+    expect run_command("rains.birth --wav night.wav --svg night.wav").exit_code == 2
+    is_kept = scenarios.read_file("night.wav") == "last night's sound"
+    expect is_kept
   })
 }
