@@ -169,20 +169,17 @@ test "a saying is at the bend if one end of it is, whichever way the boat goes" 
   expect starts.map(start_ms => counts_as_bend(night, start_ms)) == [false, true, true, false]
 }
 
-test "one drum alone never says the name" (any_birth: AnyBirth, drummer: Drummer) {
-  night = Drift(any_birth.composed() else return)
-  alone = night.arrivals.filter(arrival => arrival.drummer == drummer)
-  expect sayings(night.score.birth, alone).is_empty()
-}
-
-test "one drum never says the name, on any passage or moored at the bend" (
+test "one drum never says the name, adrift, on any passage or moored at the bend" (
   any_birth: AnyBirth,
-  boat: Listener,
+  chosen: Listener,
   only: Drummer,
 ) {
   parts = any_birth.composed() else return
-  for alone in [Listener { ..boat, only }, Listener { from: 50, to: 50, only }] {
-    expect sayings(parts.birth, Drift(parts, alone).arrivals).is_empty()
+  for (from, to) in [(0, 100), (chosen.from, chosen.to), (50, 50)] {
+    both = Drift(parts, Listener { from, to }).arrivals
+    alone = Drift(parts, Listener { from, to, only }).arrivals
+    expect alone == both.filter(arrival => arrival.drummer == only)
+    expect sayings(parts.birth, alone).is_empty()
   }
 }
 
