@@ -71,6 +71,47 @@ test "a title keeps a # that's part of a word, in the report and on the cloth" w
   })
 }
 
+const untidy_report = """
+  A child is born
+  Nimo Weini = H L . / H
+
+  indigo    H . . . . . / . . . . . . . . . . .  hush x1
+  ochre     . . L . . . . . H . . L L . \\ \\ . .  drum x30
+            . . L . . . . . H . . . . . . . . .  hush x1
+  the bend  H . L . . . / . H
+
+  The drums are 300 m apart, with a pulse of 250 ms. Ochre begins 220 ms after indigo.
+  The boat is moored at 62 for 2:22. The name is heard 31 times, from 0:00 to 2:17.
+
+  """
+
+test "a birth may be untidy and in any order, and its praise may be silent" with scenarios {
+  with_tool(() => {
+    lines = [
+      "\u{feff}ochre drum x30 hush",
+      "indigo\thush",
+      "praise hush=.",
+      "praise drum=LL.\\\\",
+      "river 300",
+      "pulse 250",
+      "name Nimo Weini = HL./H",
+    ]
+
+    scenarios.write_file("untidy", lines.join("\r\n") + "\r\n")
+    expect run_command("untidy --at 62") == CommandResult { stdout: untidy_report }
+  })
+}
+
+test "a night of over six hours is refused" with scenarios {
+  with_tool(() => {
+    praise = "praise p = L L . H H \\ L L . H H \\ L"
+    expect_refusal(
+      "pulse 100\nname Nimo Weini = H L / H\n{praise}\nindigo p x9001\nochre p",
+      "the drums would play for over six hours, which is too long for a WAV file",
+    )
+  })
+}
+
 test "a mistake in the birth exits with 1, and gives its line" with scenarios {
   with_tool(() => {
     expect_refusal("\nname A = H", "line 2: a name needs a stroke for each drummer")
@@ -85,12 +126,38 @@ test "says why a name can't be hidden" with scenarios {
       "name Ni = HL/\npraise p = HL./\nindigo p\nochre p",
       "the praise 'p' has the whole name in it, which no drummer may play",
     )
+
+    praise = "praise calm = L L\npraise loud = L H . L . . /"
+    expect_refusal(
+      "name Nimowei = H L /\n{praise}\nindigo calm\nochre calm loud",
+      "the praise 'loud' has the whole name in it, which no drummer may play",
+    )
   })
 }
 
 test "a birth that's refused is refused to every listener" with scenarios {
   with_tool(() => {
     expect_refusal(samples.just_upstream, cannot_hide, each("--from 0", "--at 50", "--only ochre"))
+  })
+}
+
+const dealt_again_report = """
+  A child is born
+  Ni Mowei = H . . . . . L /
+
+  indigo    . . . . . . . . . . . . L . . . . H . . . . . . . . . . . . / . .  a x1
+  ochre     H . . . . . . . . . . . . . / . . L . . . . . . . . . . . . . . .  b x1
+  the bend  H . . . . . . . . . . . L . /
+
+  The drums are 1500 m apart, with a pulse of 150 ms. Ochre begins 1103 ms after indigo.
+  The drift takes 2:05. The name is heard 7 times, from 0:47 to 1:19.
+
+  """
+
+test "the name is dealt again if the moving boat would hear the first deal early" with scenarios {
+  with_tool(() => {
+    scenarios.write_file("early", samples.far_upstream)
+    expect run_command("early") == CommandResult { stdout: dealt_again_report }
   })
 }
 
@@ -147,6 +214,19 @@ test "a passage changes only the report's last line" with scenarios {
   })
 }
 
+const wide_alone_report = """
+  A child is born
+  Ni Nimo = H . . . . . . H L
+
+  indigo    . . . . . . . . . . . . . . H . L . . H . . . . . . L . . . . . . . . . . . . . . . . . . . . . .  far x1
+  ochre     H . . . . . . . . . . . . . . . . . . . . . . . . . . . . . . . . H . . . . . . . . . . . . . . .  late x1
+  the bend  H . . . . . . . . . . . . . H . L
+
+  The drums are 1500 m apart, with a pulse of 100 ms. Ochre begins 1103 ms after indigo.
+  The boat goes from 100 to 0 in 2:04. Only indigo is heard. The name is not heard.
+
+  """
+
 test "one drum can be heard alone on any passage, and lacks the name" with scenarios {
   with_tool(() => {
     expect run_command("rains.birth --only indigo")
@@ -159,7 +239,8 @@ test "one drum can be heard alone on any passage, and lacks the name" with scena
     )
 
     scenarios.write_file("wide", samples.wide)
-    expect run_command("wide --from 100 --to 0 --only indigo").exit_code == 0
+    expect run_command("wide --from 100 --to 0 --only indigo")
+      == CommandResult { stdout: wide_alone_report }
   })
 }
 
@@ -286,6 +367,30 @@ test "a share is followed on a chosen passage, and with one drum" with scenarios
   })
 }
 
+const uneven_report = """
+  A child is born
+  Momo Nimo = L L H L
+
+  indigo    L . L . . . L . . L . .  a x1
+  ochre     . . . . H . . . . L . .  a x1
+  the bend  L . L . H . L
+
+  The drums are 450 m apart, with a pulse of 150 ms. Ochre begins 331 ms after indigo.
+  The drift takes 0:46. The name is heard 8 times, from 0:17 to 0:30.
+
+  """
+
+test "an uneven share can save a name that no even deal hides" with scenarios {
+  with_tool(() => {
+    text = "name Momo Nimo = L L H L\npraise a = L\nindigo a\nochre a\n"
+    expect_refusal(text, cannot_hide)
+
+    scenarios.write_file("uneven", text + "share indigo indigo ochre indigo\n")
+    expect run_command("uneven --svg uneven.svg") == CommandResult { stdout: uneven_report }
+    expect scenarios.read_file("uneven.svg") is some(picture) and picture.ends_with("</svg>\n")
+  })
+}
+
 const small = """
   name Nimowei Yaumoni = H L / . \\ L H
   praise rain = H H . H H L . .
@@ -407,10 +512,12 @@ test "saves the cloth, and won't put the sound in the same file" with scenarios 
 
 test "the birth is never overwritten" with scenarios {
   with_tool(() => {
+    text = each(rains_text(), "name Nimo Weini = H L / H\npraise p = L L\nindigo p\nochre p\n")
+    scenarios.write_file("safe.birth", text)
     message = "drums: the birth and each output need a file of their own\n"
-    expect run_command("rains.birth {each("--wav", "--svg")} ./rains.birth")
+    expect run_command("safe.birth {each("--wav", "--svg")} ./safe.birth")
       == CommandResult { exit_code: 2, stderr: message }
-    expect scenarios.read_file("rains.birth") == rains_text()
+    expect scenarios.read_file("safe.birth") == text
   })
 }
 
