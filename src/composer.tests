@@ -11,7 +11,7 @@ test "a birth that can't keep its secret is refused" {
 
 test "a drummer's share can't make the name with the praise on each side of it" {
   written = notation.parse("name Ni = HL/\npraise a = LL\npraise b = /.H\nindigo a\nochre b")
-  expect spell(score.arrange(written, 0).ochre[..12]) == ". . L . . . . / . H . ."
+  expect spell(samples.dealt(written, 0).ochre[..12]) == ". . L . . . . / . H . ."
   expect spell(compose(written).score.ochre[..12]) == "H . . . / . . / . H . ."
 }
 
@@ -23,7 +23,7 @@ test "a birth that wouldn't fit in a WAV file is refused" {
 
 // When the name would be heard with the first deal, in hundredths of the drift.
 fn heard_with_first_deal(text: Str) -> List<Int> {
-  night = Drift(score.arrange(notation.parse(text), 0))
+  night = Drift(samples.dealt(notation.parse(text), 0))
   ear.sayings(night.score.birth, night.arrivals).map(start_ms => 100 * start_ms / night.length_ms)
 }
 
@@ -63,7 +63,7 @@ test "a birth is refused if no deal keeps the name from the moving boat" {
   expect heard_with_first_deal(downstream) == [37, 41, 45, 49, 53, 57, 61, 84]
 
   written = notation.parse(each(just_upstream, downstream))
-  expect score.arrange(written, 0).keeps_secret()
+  expect keeps_secret(samples.dealt(written, 0))
   expect compose(written) fails Refusal.cannot_hide
 }
 
@@ -80,7 +80,7 @@ const doubled_upstream = """
   """
 
 test "the name is given away off the bend even if both drums play one of its strokes" {
-  expect not ear.hears_name_only_at_bend(Drift(score.arrange(notation.parse(doubled_upstream), 0)))
+  expect not ear.hears_name_only_at_bend(Drift(samples.dealt(notation.parse(doubled_upstream), 0)))
 }
 
 // The tests on generated births pass over one that's refused, so a check that refused too much
@@ -111,7 +111,7 @@ fn locking_again_at(slip: Int, pulse: Pulse, span: Span) -> Birth {
 // there.
 fn expect_refusal_only_for_cause(slip: Int, pulse: Pulse, span: Span) {
   written = locking_again_at(slip, pulse, span)
-  parts = score.arrange(written, 0)
+  parts = arrange(written, written.share else panic("expected a share"))
   is_passed = parts.water().slip_ms(1.0) <= slip * pulse <= parts.water().slip_ms(0.0)
   is_heard = [0, 100].any(at => {
     not ear.sayings(written, Drift(parts, Listener { from: at, to: at }).arrivals).is_empty()

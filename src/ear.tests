@@ -1,7 +1,6 @@
 import ./birth { Drummer }
 import ./notation
 import ./samples { AnyBirth, InBend }
-import ./score
 
 fn hear(strokes: [(Stroke, Int)]) -> List<Int> {
   written = notation.parse("name Ni = HL./\npraise p = .\nindigo p\nochre p")
@@ -133,7 +132,7 @@ test "the last sayings of a fading lock are still at the bend" {
   water = "river 300\npulse {each(100, 250)}"
   lines = "praise p = .\nindigo p\nochre p x{each(24..48)}"
   written = notation.parse("{water}\nname Ni = {each("HL/", "H.........L/")}\n{lines}")
-  expect hears_name_only_at_bend(Drift(score.arrange(written, each(0, 1))))
+  expect hears_name_only_at_bend(Drift(samples.dealt(written, each(0, 1))))
 }
 
 test "moored from 38 to 62, the name is heard in every round" (

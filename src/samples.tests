@@ -2,7 +2,7 @@
 import ./birth { Birth, Drummer, Mark, Phrase, Pulse, Repeat, Span, Stroke, Times }
 import ./composer
 import ./notation
-import ./score { Score }
+import ./score { Score, arrange }
 
 const rains_file: [u8] = embed "../births/rains.birth"
 const flood_file: [u8] = embed "../births/flood.birth"
@@ -15,6 +15,11 @@ pub fn harvest_text() -> Text { text_of(harvest_file) }
 fn text_of(file: [u8]) -> Text { file.utf8() else panic("an example is text") }
 
 pub fn composed(text: Str) -> Score { composer.compose(notation.parse(text)).score }
+
+// The parts for one of the even deals, whether or not it hides the name.
+pub fn dealt(written: Birth, attempt: Int) -> Score {
+  arrange(written, composer.even_deal(written, attempt))
+}
 
 pub fn rains() -> Score { composed(rains_text()) }
 

@@ -1,9 +1,6 @@
 // Arranges the two parts for a birth, and says when each drummer begins.
-import random
-import ./birth { Birth, Drummer, Mark, Repeat }
-import ./ear
+import ./birth { Birth, Drummer, Mark, Repeat, strokes_of }
 import ./river { River, mid_bend }
-import ./secret
 import ./weave
 
 const fewest_rounds = 24  // The bend is a quarter of the drift, so it holds about six of these.
@@ -43,16 +40,18 @@ pub type Score {
   claim plays_line(@indigo, @birth.indigo, @name.size, @round_size)
   claim plays_line(@ochre, @birth.ochre, @name.size, @round_size)
 
-// Returns the parts for one deal of the name, which may give it away. Each attempt has its own
-// deal, unless the birth has a share.
-pub fn arrange(birth: Birth, attempt: Int) -> Score {
+// Returns the parts for one deal of the name, which may give it away. `players` has a drummer for
+// each of the name's strokes.
+pub fn arrange(birth: Birth, players: [Drummer]) -> Score {
   require not is_too_long(birth)
+  require players.size == strokes_of(birth.name.marks).size
+  require if birth.share is some(share) { players == share }
   claim result.birth == birth
 
   name = weave.spoken(birth.name.marks)
   round_size = round_size_for(birth, name.size)
   rounds = rounds_for(birth)
-  dealt = weave.deal(copy name, players(birth, attempt))
+  dealt = weave.deal(copy name, players)
   indigo = weave.part(:indigo, dealt, weave.praise_by_round(birth.indigo, rounds), round_size)
   ochre = weave.part(:ochre, dealt, weave.praise_by_round(birth.ochre, rounds), round_size)
   proof has_place_in_share(birth.name.marks, name)
@@ -132,34 +131,6 @@ fn round_size_for(birth: Birth, name_size: Size) -> Size {
   (early_ms, late_ms) = River { span: birth.span }.greatest_slips_ms()
   greatest_slip = max(early_ms, late_ms).ceil_div(birth.pulse)
   max(name_size + praise_size + 2 * weave.breath, greatest_slip + 2)
-}
-
-// Where the writer hasn't chosen, taking turns interlocks best, so that's tried first, each way
-// round. After that the turns are shuffled, which keeps each drummer's share at half.
-fn players(written: Birth, attempt: Int) -> List<Drummer> {
-  if written.share is some(share) { return share }
-
-  strokes = birth.strokes_of(written.name.marks).size
-  var turns = List.filled_by(strokes, at => Drummer.all[(at + attempt) % 2])
-  if attempt >= 2 {
-    var rng = random.new(attempt)
-    rng.shuffle(edit turns)
-  }
-
-  turns
-}
-
-// Neither part has the whole name, and the two don't sound it anywhere but at the bend. A slip
-// that's just beyond a landing's counts too, since the ear would make up the difference.
-pub fn Score.keeps_secret(self) -> Bool {
-  (early_ms, late_ms) = @water().greatest_slips_ms()
-  earliest = -((early_ms + ear.tolerance_ms) / @birth.pulse)
-  latest = (late_ms + ear.tolerance_ms) / @birth.pulse
-  not secret.has_whole_name(@indigo, @birth.name.marks)
-    and not secret.has_whole_name(@ochre, @birth.name.marks)
-    and every slip in earliest..=latest {
-      slip == 0 or not secret.sound_name(@indigo, @ochre, slip, @name)
-    }
 }
 
 pub fn Score.water(self) -> River { River { span: @birth.span } }

@@ -1,5 +1,5 @@
 import ./birth { Stroke, spell }
-import ./composer { compose }
+import ./composer { compose, keeps_secret }
 import ./drift { Drift }
 import ./notation
 import ./samples { AnyBirth, composed, with_share }
@@ -38,7 +38,7 @@ test "neither drummer plays the whole name" (any_birth: AnyBirth) {
 
 test "a share changes nothing but who plays the name" (any_birth: AnyBirth) {
   chosen = any_birth.composed() else return
-  dealt = arrange(Birth { ..chosen.birth, share: none }, 0)
+  dealt = samples.dealt(Birth { ..chosen.birth, share: none }, 0)
   expect (chosen.round_size, chosen.rounds()) == (dealt.round_size, dealt.rounds())
   expect Drift(chosen).length_ms == Drift(dealt).length_ms
   for drummer in Drummer.all {
@@ -82,7 +82,7 @@ fn can_hide(written: Birth) -> Bool {
   praise = weave.praise_by_round(written.indigo, 24)
   indigo = weave.part(:indigo, dealt, praise, 15)
   ochre = weave.part(:ochre, dealt, praise, 15)
-  Score { birth: written, name, round_size: 15, indigo, ochre }.keeps_secret()
+  keeps_secret(Score { birth: written, name, round_size: 15, indigo, ochre })
 }
 
 test "a name of four strokes is refused only if no even deal hides it" {
