@@ -51,10 +51,10 @@ pub fn arrange(birth: Birth, players: [Drummer]) -> Score {
   name = weave.spoken(birth.name.marks)
   round_size = round_size_for(birth, name.size)
   rounds = rounds_for(birth)
+  proof has_player_for_each(birth.name.marks, name)
   dealt = weave.deal(copy name, players)
   indigo = weave.part(:indigo, dealt, weave.praise_by_round(birth.indigo, rounds), round_size)
   ochre = weave.part(:ochre, dealt, weave.praise_by_round(birth.ochre, rounds), round_size)
-  proof has_place_in_share(birth.name.marks, name)
   Score { birth, name, round_size, indigo, ochre }
 }
 
@@ -74,8 +74,9 @@ spec fn is_spoken(written: [Mark], spoken: [Mark]) -> Bool {
     and (every at in 1..written.size { spoken[2 * at - 1] is none })
 }
 
-// Speaking the name adds only rests, so a word for each written stroke is one for each spoken one.
-proof fn has_place_in_share(written: [Mark], spoken: [Mark]) {
+// Speaking the name adds only rests, so a player for each written stroke is one for each spoken
+// one.
+proof fn has_player_for_each(written: [Mark], spoken: [Mark]) {
   require is_spoken(written, spoken)
   claim every at, mark in spoken {
     if mark is not none {

@@ -16,32 +16,36 @@ pub fn spoken(name: [Mark]) -> List<Mark> {
   List.filled_by(2 * name.size - 1, at => if at % 2 == 0 { name[at / 2] } else { none })
 }
 
-// The name's marks, with who strikes each. It doesn't matter who is given a rest.
-pub data Deal { name: List<Mark>, players: List<Drummer> } where name.size == players.size
+// The name's marks, with who strikes each. Nobody is given a rest.
+pub data Deal { name: List<Mark>, players: List<Drummer?> } where name.size == players.size
 
 // Gives the name's first stroke to the first of `players`, its second to the second, and so on.
 pub fn deal(take name: List<Mark>, players: [Drummer]) -> Deal {
-  claim result.name == old name
-  claim every at, player in result.players {
-    nth = strokes_before(result.name, at)
-    if nth < players.size { player == players[nth] }
+  proved require every at, mark in name {
+    if mark is not none { strokes_before(name, at) < players.size }
   }
 
-  var by_pulse = List<Drummer>(), dealt = 0
-  for at, mark in name {
-    invariant by_pulse.size == at
-    invariant if players.size > 0 { dealt == min(strokes_before(name, at), players.size - 1) }
-    invariant every earlier, player in by_pulse {
-      if strokes_before(name, earlier) < players.size {
-        player == players[strokes_before(name, earlier)]
-      }
-    }
+  claim result.name == old name
+  claim every at, player in result.players { player == player_at(result.name, players, at) }
 
-    by_pulse.push(players[dealt])
-    if mark is not none and dealt < players.size - 1 { dealt += 1 }
+  var by_pulse = List<Drummer?>(), dealt = 0
+  for at, mark in name {
+    invariant by_pulse.size == at and dealt == strokes_before(name, at)
+    invariant every earlier, player in by_pulse { player == player_at(name, players, earlier) }
+
+    if mark is none {
+      by_pulse.push(none)
+    } else {
+      by_pulse.push(players[dealt])
+      dealt += 1
+    }
   }
 
   Deal { name, players: by_pulse }
+}
+
+pub spec fn player_at(name: [Mark], players: [Drummer], at: Int) -> Drummer? {
+  if name[at] is none { none } else { players[strokes_before(name, at)] }
 }
 
 pub spec fn strokes_before(marks: [Mark], at: Int) -> Int {
