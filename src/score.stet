@@ -1,4 +1,6 @@
 // Arranges the two parts for a birth, and says when each drummer begins.
+part proofs/score
+
 import ./birth { Birth, Drummer, Mark, Repeat, strokes_of }
 import ./river { River, mid_bend }
 import ./weave
@@ -72,26 +74,6 @@ spec fn is_spoken(written: [Mark], spoken: [Mark]) -> Bool {
   spoken.size == 2 * written.size - 1
     and (every at, mark in written { spoken[2 * at] == mark })
     and (every at in 1..written.size { spoken[2 * at - 1] is none })
-}
-
-// Speaking the name adds only rests, so a player for each written stroke is one for each spoken
-// one.
-proof fn has_player_for_each(written: [Mark], spoken: [Mark]) {
-  require is_spoken(written, spoken)
-  claim every at, mark in spoken {
-    if mark is not none {
-      weave.strokes_before(spoken, at) < written.count(each => each is not none)
-    }
-  } by {
-    counts_alike(written, spoken, at / 2)
-  }
-}
-
-proof fn counts_alike(written: [Mark], spoken: [Mark], at: Int) {
-  require is_spoken(written, spoken) and 0 <= at < written.size
-  claim weave.strokes_before(spoken, 2 * at) == weave.strokes_before(written, at)
-
-  if at > 0 { counts_alike(written, spoken, at - 1) }
 }
 
 // The night is long enough for the whole line, and a round for any phrase with two rests on each

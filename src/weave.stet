@@ -2,6 +2,8 @@
 //
 // A part is a run of rounds, all of one size. Each has the drummer's share of the name, a breath,
 // the next praise phrase, and rests to fill it out.
+part proofs/weave
+
 import ./birth { Drummer, Mark, Repeat }
 
 pub const breath = 2  // Pulses of rest on each side of the praise.
@@ -93,14 +95,6 @@ pub fn praise_by_round(line: [Repeat], rounds: Size) -> List<List<Mark>> {
 
     spec passes += 1
   }
-}
-
-proof fn has_turn(line: [Repeat], index: Int, played: Int) {
-  require 0 <= index < line.size and 0 <= played < line[index].times
-  claim turns(line[..index]) + played < turns(line)
-  claim phrase_at(line, turns(line[..index]) + played) == line[index].phrase.marks
-
-  if index > 0 { has_turn(line[1..], index - 1, played) }
 }
 
 // Returns all that a drummer plays, with a mark for each pulse.
