@@ -28,12 +28,12 @@ levels = json.loads(re.search(r"<body>(\[.*\])", page)[1])
 pixels = [levels[at:at + 3] for at in range(0, len(levels), 4)]
 
 
-def share(colour):
+def fraction(colour):
     wanted = bytes.fromhex(colour)
     return sum(all(abs(a - b) < 30 for a, b in zip(pixel, wanted)) for pixel in pixels) / len(pixels)
 
 
 assert not any(max(pixel) < 70 for pixel in pixels), "some of it is nearly black"
-assert share("6f9c48") > 0.4, "it isn't green"
-assert share("f7ecd2") > 0.15, "the signs aren't left undyed"
-assert share("1b3494") > 0.02 and share("9a5a00") > 0.02, "a sign has no edge"
+assert fraction("6f9c48") > 0.4, "it isn't green"
+assert fraction("f7ecd2") > 0.15, "the signs aren't left undyed"
+assert fraction("1b3494") > 0.02 and fraction("9a5a00") > 0.02, "a sign has no edge"

@@ -9,7 +9,7 @@ test "a birth that can't keep its secret is refused" {
   expect composed("name Ni = HH\npraise p = .\nindigo p\nochre p") fails Refusal.cannot_hide
 }
 
-test "a drummer's share can't make the name with the praise on each side of it" {
+test "a drummer's strokes of the name can't make all of it with the praise on each side" {
   written = notation.parse("name Ni = HL/\npraise a = LL\npraise b = /.H\nindigo a\nochre b")
   expect spell(samples.dealt(written, 0).ochre[..12]) == ". . L . . . . / . H . ."
   expect spell(compose(written).score.ochre[..12]) == "H . . . / . . / . H . ."

@@ -3,7 +3,7 @@ part proofs/ear
 
 import ./birth { Birth, Mark, Stroke }
 import ./drift { Arrival, Drift }
-import ./listener { Listener }
+import ./listener { Listener, last_place }
 
 pub const tolerance_ms = 30  // A rhythm that's out by more than this limps.
 const blend_ms = 30  // The same stroke from both drums is heard as one, if they're this close.
@@ -52,14 +52,23 @@ fn is_at_bend(night: Drift, saying: [Arrival]) -> Bool {
   }
 
   pulse_ms = night.score.birth.pulse
+  reaches_middle_third(night, saying) and every at in 1..saying.size {
+    gap_ms = saying[at].heard_ms - saying[at - 1].heard_ms
+    2 * (gap_ms - (saying[at].pulse - saying[at - 1].pulse) * pulse_ms).abs() < pulse_ms
+  }
+}
+
+// Says whether the boat is in the middle third of the river for some of the saying.
+fn reaches_middle_third(night: Drift, saying: [Arrival]) -> Bool {
+  require saying.size > 0
+  claim if result { is_midway(saying, night.listener, night.length_ms) }
+
   start = night.listener.scaled_place(saying[0].heard_ms, night.length_ms)
   end = night.listener.scaled_place(saying[saying.size - 1].heard_ms, night.length_ms)
-  3 * max(start, end) >= 100 * night.length_ms
-    and 3 * min(start, end) <= 200 * night.length_ms
-    and every at in 1..saying.size {
-      gap_ms = saying[at].heard_ms - saying[at - 1].heard_ms
-      2 * (gap_ms - (saying[at].pulse - saying[at - 1].pulse) * pulse_ms).abs() < pulse_ms
-    }
+  whole_river = last_place * night.length_ms  // It's scaled as those are.
+  is_past_first_third = 3 * max(start, end) >= whole_river
+  is_short_of_last_third = 3 * min(start, end) <= 2 * whole_river
+  is_past_first_third and is_short_of_last_third
 }
 
 // Returns the index of the arrival with which each clear saying of the name begins.
@@ -120,13 +129,17 @@ fn is_gap(arrivals: [Arrival], index: Int, pulse_ms: Int) -> Bool {
 // there can't change both.
 
 // Where the strokes stand among the marks.
-pub spec fn places(marks: [Mark]) -> [Int] {
+pub spec fn stroke_indexes(marks: [Mark]) -> [Int] {
   claim result.size == marks.count(mark => mark is not none)
   claim every at in result { 0 <= at < marks.size }
 
   if marks.size == 0 { return [] }
   last = marks.size - 1
-  if marks[last] is none { places(marks[..last]) } else { places(marks[..last]) + [last] }
+  if marks[last] is none {
+    stroke_indexes(marks[..last])
+  } else {
+    stroke_indexes(marks[..last]) + [last]
+  }
 }
 
 // The strokes that a listener can tell apart. One that follows the same stroke within 30 ms only
@@ -145,7 +158,7 @@ pub spec fn told_apart(arrivals: [Arrival]) -> [Arrival] {
 // The arrivals from `first` on have the name's strokes, at half speed, with each gap right to 30 ms
 // and half a pulse clear on each side.
 pub spec fn is_said(written: Birth, arrivals: [Arrival], first: Int) -> Bool {
-  strokes = places(written.name.marks)
+  strokes = stroke_indexes(written.name.marks)
   end = first + strokes.size
   0 <= first
     and end <= arrivals.size
@@ -171,7 +184,7 @@ pub spec fn is_said_only_at_bend(night: Drift) -> Bool {
   heard = told_apart(night.arrivals)
   every first in 0..heard.size {
     if is_said(written, heard, first) {
-      saying = heard[first..first + places(written.name.marks).size]
+      saying = heard[first..first + stroke_indexes(written.name.marks).size]
       is_midway(saying, night.listener, night.length_ms) and is_in_step(saying, written.pulse)
     }
   }

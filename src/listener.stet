@@ -1,29 +1,31 @@
 // What the listener chooses. The drummers know none of it.
 import ./birth { Drummer }
 
+pub const last_place = 100  // Ochre's landing.
+
 // Hundredths of the way from indigo's landing to ochre's, by the time that the current takes.
-pub type PlaceNumber = Int where 0 <= it <= 100
+pub type Place = Int where 0 <= it <= last_place
 
 // The boat passes evenly through the places between its ends, and takes all night to do it.
 pub data Listener {
-  from: PlaceNumber = 0,
-  to: PlaceNumber = 100,
+  from: Place = 0,
+  to: Place = last_place,
   only: Drummer? = none,  // Both drums are heard if it's none.
 }
 
 // The three kinds of passage, which the report and the cloth each describe in their own words.
-pub type Passage = whole | moored(PlaceNumber) | moving(from: PlaceNumber, to: PlaceNumber)
+pub type Passage = whole | moored(Place) | moving(from: Place, to: Place)
 
 pub fn Listener.passage(self) -> Passage {
   if @from == @to { return :moored(@from) }
-  if @from == 0 and @to == 100 { :whole } else { :moving(@from, @to) }
+  if @from == 0 and @to == last_place { :whole } else { :moving(@from, @to) }
 }
 
 pub fn Listener.hears(self, drummer: Drummer) -> Bool { @only is none or @only == drummer }
 
 // Where the boat is at this time of a night, from 0 at indigo's landing to 1 at ochre's.
 pub fn Listener.progress(self, time_ms: Int, length_ms: Int) -> F64 {
-  F64(@scaled_place(time_ms, length_ms)) / F64(100 * length_ms)
+  F64(@scaled_place(time_ms, length_ms)) / F64(last_place * length_ms)
 }
 
 // The boat's place times the night's length, which is a whole number.

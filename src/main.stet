@@ -5,27 +5,27 @@ import system
 import ./birth { Drummer }
 import ./cloth
 import ./composer
-import ./listener { Listener, PlaceNumber }
+import ./listener { Listener, Place, last_place }
 import ./notation
 import ./report
 import ./sound
 
 // Hides a child's name between two distant drums, and prints what each drummer plays.
 data Options {
-  birth: cli.File,     // the birth announcement
-  wav: cli.File?,      // save the sound of the passage
-  svg: cli.File?,      // save the score, as a length of cloth
-  from: PlaceNumber?,  // start at this place, or else at 0, indigo's landing
-  to: PlaceNumber?,    // end at this place, or else at 100, ochre's landing
-  at: PlaceNumber?,    // moor at this place all night; the bend is around 50
-  only: Drummer?,      // leave the other drum out of the sound and the cloth
+  birth: cli.File,  // the birth announcement
+  wav: cli.File?,   // save the sound of the passage
+  svg: cli.File?,   // save the score, as a length of cloth
+  from: Place?,     // start at this place, or else at 0, indigo's landing
+  to: Place?,       // end at this place, or else at 100, ochre's landing
+  at: Place?,       // moor at this place all night; the bend is around 50
+  only: Drummer?,   // leave the other drum out of the sound and the cloth
 } where at is none or (from is none and to is none), "--at can't go with --from or --to"
 
 Options is cli.Cli { birth as "BIRTH", only as "--only" }
 
 fn Options.listener(self) -> Listener {
   if @at is some(place) { return Listener { from: place, to: place, only: @only } }
-  Listener { from: @from else 0, to: @to else 100, only: @only }
+  Listener { from: @from else 0, to: @to else last_place, only: @only }
 }
 
 type SameFile {}
@@ -103,8 +103,8 @@ fn main() -> u8 {
   run(options) catch failure {
     return match failure {
       notation.Mistake(mistake) => {
-        place = if mistake.line is some(line) { "line {line}: " } else { "" }
-        complain(1, place + mistake.message)
+        prefix = if mistake.line is some(line) { "line {line}: " } else { "" }
+        complain(1, prefix + mistake.message)
       }
       composer.Refusal(refusal) => complain(1, explain(refusal))
       composer.HeardOffBend(_) =>

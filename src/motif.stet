@@ -48,10 +48,10 @@ pub fn sign(stroke: Stroke, x: F64, y: F64, size: F64) -> Html {
     :fall => "M10 10H2L-10-10H-2Z"
   }
 
-  "<path d='{outline}' transform='{place(x, y, size)}' fill='{cotton}' stroke='currentColor' stroke-opacity='1' stroke-width='1.2'/>"
+  "<path d='{outline}' transform='{transform_for(x, y, size)}' fill='{cotton}' stroke='currentColor' stroke-opacity='1' stroke-width='1.2'/>"
 }
 
-fn place(x: F64, y: F64, size: F64) -> Text {
+fn transform_for(x: F64, y: F64, size: F64) -> Text {
   "translate({number(x)} {number(y)}) scale({size.to_fixed(3)})"
 }
 
@@ -79,7 +79,7 @@ pub fn leaf(drummer: Drummer, stroke: Stroke, pulse_width: F64) -> Shape {
     drawing: """
       <g transform='{posture}'><path d='{outline}'/>{sign(stroke, 0.0, sign_y, 1.0)}{dotted("M-7-9H8", 3.4)}</g>
       """,
-    target: box_around_sign("{posture} {place(0.0, sign_y, 1.0)}"),
+    target: box_around_sign("{posture} {transform_for(0.0, sign_y, 1.0)}"),
   }
 }
 
@@ -89,14 +89,15 @@ fn dotted(line: Str, size: F64) -> Html {
     """
 }
 
-// The fish for one name. Along it, places are in pulses from the name's first stroke.
+// The fish for one name. Along it, distances are in pulses from the name's first stroke.
 pub data Fish { name: List<Mark>, pulse_width: F64 }
 
 fn Fish.body_end(self) -> F64 { F64(@name.size - 1) + body_pulses }
 
 fn Fish.half_height(self, along: F64) -> F64 {
-  share = (along + nose_pulses) / (@body_end() + nose_pulses)
-  fish_half_height * (0.76 * (pi * share.pow(0.8)).sin().abs().pow(0.62) + 0.24 * share.sqrt())
+  fraction = (along + nose_pulses) / (@body_end() + nose_pulses)
+  fish_half_height
+    * (0.76 * (pi * fraction.pow(0.8)).sin().abs().pow(0.62) + 0.24 * fraction.sqrt())
 }
 
 // Where the slice for the stroke at this pulse begins and ends: halfway to each of its neighbours.
@@ -123,7 +124,7 @@ pub fn Fish.slice(self, pulse: Int, stroke: Stroke, strays_to: Drummer?) -> Shap
   badge = sign(stroke, x, y, sign_size)
   Shape {
     drawing: "{fins}<path d='{slice.outline()}'/>{slice.scales()}{eye}{rays}{badge}",
-    target: box_around_sign(place(x, y, sign_size)),
+    target: box_around_sign(transform_for(x, y, sign_size)),
   }
 }
 

@@ -1,9 +1,9 @@
 // The river's course, and how long sound takes to cross it.
 //
-// The drums stand on the x axis, indigo to the left. A place on the course is given by its
-// progress, from 0 at indigo's landing to 1 at ochre's. What matters to a listener is the
-// difference between their distances from the two drums. That changes all the way down, except at
-// the bend, where the river turns across the valley and follows a curve along which it's constant.
+// The drums stand on the x axis, indigo to the left. The boat's progress along the course runs from
+// 0 at indigo's landing to 1 at ochre's. What matters to a listener is the difference between their
+// distances from the two drums. That changes all the way down, except at the bend, where the river
+// turns across the valley and follows a curve along which it's constant.
 import math { pi }
 import ./birth { Drummer, Span }
 
@@ -12,31 +12,31 @@ const metres_per_ms = 0.34  // Sound, in the night air over water.
 pub const mid_bend = 0.5
 pub const bend_reach = 0.125  // The bend takes this much progress on each side of its middle.
 
-// A bias is how much farther indigo is than ochre, as a share of the span. The bend's isn't 0, so
-// the drummers have to be out of step with each other to be in step there.
+// A bias is how much farther indigo is than ochre, as a fraction of the span. The bend's isn't 0,
+// so the drummers have to be out of step with each other to be in step there.
 const first_bias = -0.8
 const bend_bias = 0.25
 const last_bias = 0.85
 
-pub data Place { x: F64, y: F64 }  // In metres.
+pub data Position { x: F64, y: F64 }  // In metres.
 pub data River { span: Span }
 
-pub fn River.drum(self, drummer: Drummer) -> Place {
+pub fn River.drum(self, drummer: Drummer) -> Position {
   half = F64(@span) / 2.0
-  Place { x: if drummer is :indigo { -half } else { half }, y: 0.0 }
+  Position { x: if drummer is :indigo { -half } else { half }, y: 0.0 }
 }
 
-pub fn River.boat(self, progress: F64) -> Place {
+pub fn River.boat(self, progress: F64) -> Position {
   from_bend = progress - mid_bend
   across = if from_bend < 0.0 { meander(-from_bend) } else { -meander(from_bend) }
 
-  // The places with one bias form a hyperbola, whose foci are the drums.
+  // The positions with one bias form a hyperbola, whose foci are the drums.
   vertex = bias(from_bend) / 2.0
   along = vertex * (1.0 + across * across / (0.25 - vertex * vertex)).sqrt()
-  Place { x: along * F64(@span), y: across * F64(@span) }
+  Position { x: along * F64(@span), y: across * F64(@span) }
 }
 
-// How far the river has swung from the line between the drums, as a share of the span. The water
+// How far the river has swung from the line between the drums, as a fraction of the span. The water
 // is slack in the bend, so the boat lingers there.
 fn meander(from_bend: F64) -> F64 {
   swing = (pi * from_bend / 0.62).sin()

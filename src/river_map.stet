@@ -4,15 +4,16 @@ import ./birth { Drummer }
 import ./drift { Drift }
 import ./ground { Ground }
 import ./layout { Point }
+import ./listener { Place, last_place }
 import ./motif { cotton, dye, number }
-import ./river { Place, mid_bend }
+import ./river { Position, mid_bend }
 
 const map_span = 760.0    // Between the drums on the map.
 const arrow_spacing = 16  // In places, which are closest together in the bend.
 
 pub fn draw(night: Drift, colours: Ground) -> Html {
   water = night.score.water()
-  course = stretch(night, 0, 100)
+  course = stretch(night, 0, last_place)
   bend = on_map(night, water.boat(mid_bend))
   villages = Drummer.all.map(drummer => village(drummer, on_map(night, water.drum(drummer))))
   """
@@ -36,14 +37,14 @@ fn mark_passage(night: Drift, colours: Ground) -> Html {
   }
 }
 
-fn anchor(night: Drift, place: Int, colours: Ground) -> Html {
+fn anchor(night: Drift, place: Place, colours: Ground) -> Html {
   mooring = pair(on_river(night, F64(place)))
   """
     <g id='mooring' transform='translate({mooring})' stroke='{colours.deep}' stroke-width='2.5' stroke-linecap='round'><circle r='14.5' fill='{cotton}'/><path d='M0-9V9M-4-5H4M-8 2Q-7 8 0 9 7 8 8 2' fill='none'/></g>
     """
 }
 
-fn route(night: Drift, from: Int, to: Int, colours: Ground) -> Html {
+fn route(night: Drift, from: Place, to: Place, colours: Ground) -> Html {
   start = pair(on_river(night, F64(from)))
   travelled = stretch(night, from, to)
   way = (to - from).sign()
@@ -61,7 +62,7 @@ fn route(night: Drift, from: Int, to: Int, colours: Ground) -> Html {
 }
 
 // It points downstream if `way` is 1, and upstream if it's -1.
-fn arrow(night: Drift, place: Int, way: Int) -> Html {
+fn arrow(night: Drift, place: Place, way: Int) -> Html {
   at = on_river(night, F64(place))
   astern = on_river(night, F64(place) - 0.5 * F64(way))
   heading = (at.y - astern.y).atan2(at.x - astern.x).to_degrees()
@@ -69,21 +70,22 @@ fn arrow(night: Drift, place: Int, way: Int) -> Html {
 }
 
 // The points of a line along the river, through each place from one to another.
-fn stretch(night: Drift, from: Int, to: Int) -> Text {
+fn stretch(night: Drift, from: Place, to: Place) -> Text {
   places = List.filled_by((to - from).abs() + 1, step => from + step * (to - from).sign())
   places.map(place => pair(on_river(night, F64(place)))).join(" ")
 }
 
 fn pair(at: Point) -> Text { "{number(at.x)},{number(at.y)}" }
 
+// Where the map shows a place, which here needn't be a whole number.
 fn on_river(night: Drift, place: F64) -> Point {
-  on_map(night, night.score.water().boat(place / 100.0))
+  on_map(night, night.score.water().boat(place / F64(last_place)))
 }
 
-// The map is squeezed from top to bottom to fit the panel.
-fn on_map(night: Drift, place: Place) -> Point {
+// Where the map shows a position. It's squeezed from top to bottom to fit the panel.
+fn on_map(night: Drift, position: Position) -> Point {
   scale = map_span / F64(night.score.birth.span)
-  Point { x: place.x * scale, y: -0.85 * place.y * scale }
+  Point { x: position.x * scale, y: -0.85 * position.y * scale }
 }
 
 fn village(drummer: Drummer, at: Point) -> Html {

@@ -71,8 +71,8 @@ test "a long line of praise lengthens the night" {
 
 // If they took turns, this name would lock again wherever one drum slipped past the other.
 test "the drummers don't take turns with a name of one repeated stroke" {
-  share = with_name("HHHH").indigo[..7].list()
-  expect letters(share) == "HH" and spell(share) is not "H . . . H . ." | ". . H . . . H"
+  own = with_name("HHHH").indigo[..7].list()
+  expect letters(own) == "HH" and spell(own) is not "H . . . H . ." | ". . H . . . H"
 }
 
 // Builds the parts for a birth's share by hand, and judges them.

@@ -1,5 +1,5 @@
 import ./cloth
-import ./listener { Listener, PlaceNumber }
+import ./listener { Listener, Place }
 import ./printed
 import ./samples
 
@@ -103,7 +103,7 @@ test "at the bend both drums are equally loud, and in the middle" {
 }
 
 test "at each place a drum has one loudness and one side, however the boat came there" (
-  at: PlaceNumber,
+  at: Place,
   drummer: Drummer,
 ) {
   parts = samples.composed("river 666\nname Ni = HL/H\npraise p = LL\nindigo p\nochre p")

@@ -97,4 +97,4 @@ fn resonance(hz: F64, centre: F64, width: F64) -> F64 {
   1.0 / (1.0 + ((hz - centre) / width).powi(2))
 }
 
-fn between(from: F64, to: F64, share: F64) -> F64 { from + (to - from) * share }
+fn between(from: F64, to: F64, fraction: F64) -> F64 { from + (to - from) * fraction }

@@ -1,6 +1,6 @@
 // Deals the name's strokes between the drummers, and sets them among the praise.
 //
-// A part is a run of rounds, all of one size. Each has the drummer's share of the name, a breath,
+// A part is a run of rounds, all of one size. Each has the drummer's strokes of the name, a breath,
 // the next praise phrase, and rests to fill it out.
 part proofs/weave
 

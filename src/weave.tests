@@ -4,7 +4,7 @@ fn repeat_of(take marks: List<Mark>, times: birth.Times) -> Repeat {
   Repeat { phrase: Phrase { label: "", marks }, times }
 }
 
-test "each drummer plays a share of the name, and then their praise" {
+test "each drummer plays their strokes of the name, and then their praise" {
   dealt = deal(spoken([:high, none, :low, :rise]), [:indigo, :ochre, :indigo])
   indigo = part(:indigo, dealt, [[:low, :low], [:fall]], 13)
   ochre = part(:ochre, dealt, [[:high], [none, :high]], 13)

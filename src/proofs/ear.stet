@@ -2,7 +2,7 @@
 part of ear
 
 spec fn are_syllables(name: [Syllable], marks: [Mark], pulse_ms: Int) -> Bool {
-  name.size == places(marks).size and every nth, at in places(marks) {
+  name.size == stroke_indexes(marks).size and every nth, at in stroke_indexes(marks) {
     marks[at] == some(name[nth].stroke) and name[nth].due_ms == 2 * at * pulse_ms
   }
 }
