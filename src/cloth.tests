@@ -24,18 +24,18 @@ test "each plate has a mark for each arrival, with its sign, at its time" (
   any_birth: AnyBirth,
   chosen: Listener,
 ) {
-  parts = any_birth.composed() else return
-  for boat in [Listener {}, chosen] { expect_mark_for_each_arrival(Drift(parts, boat)) }
+  score = any_birth.composed() else return
+  for listener in [Listener {}, chosen] { expect_mark_for_each_arrival(Drift(score, listener)) }
 }
 
 test "on any passage, each slice is in the dye that the share gives it" (
   any_birth: AnyBirth,
-  boat: Listener,
+  listener: Listener,
 ) {
-  parts = any_birth.composed() else return
-  share = parts.birth.share else return
-  picture = svg(Drift(parts, boat))
-  strokes = birth.strokes_of(parts.birth.name.marks)
+  score = any_birth.composed() else return
+  share = score.birth.share else return
+  picture = svg(Drift(score, listener))
+  strokes = birth.strokes_of(score.birth.name.marks)
   for drummer in Drummer.all {
     var in_round = List<(Stroke, Bool, Bool)>()
     for nth, player in share {
@@ -48,7 +48,7 @@ test "on any passage, each slice is in the dye that the share gives it" (
       mark.slice.map(slice => (mark.stroke, slice.has_eye, slice.has_tail))
     })
 
-    rounds = if boat.hears(drummer) { parts.rounds() } else { 0 }
+    rounds = if listener.hears(drummer) { score.rounds() } else { 0 }
     expect slices == List.filled(rounds, in_round).flat_map(round => round)
   }
 }
@@ -65,8 +65,8 @@ test "no mark is off the cloth, or in its head or its foot" (
   any_birth: AnyBirth,
   chosen: Listener,
 ) {
-  parts = any_birth.composed() else return
-  for boat in [Listener {}, chosen] { expect_marks_in_rows(svg(Drift(parts, boat))) }
+  score = any_birth.composed() else return
+  for listener in [Listener {}, chosen] { expect_marks_in_rows(svg(Drift(score, listener))) }
 }
 
 test "the moon is centred on the rows that have a whole fish" {
@@ -116,8 +116,8 @@ test "pointing anywhere on a sign gives its own stroke, and no other" (
   any_birth: AnyBirth,
   chosen: Listener,
 ) {
-  parts = any_birth.composed() else return
-  for boat in [Listener {}, chosen] { expect_own_caption_on_each_sign(Drift(parts, boat)) }
+  score = any_birth.composed() else return
+  for listener in [Listener {}, chosen] { expect_own_caption_on_each_sign(Drift(score, listener)) }
 }
 
 test "each sign gives its own stroke in the shortest round and a very long one, at every extreme" {
@@ -134,9 +134,9 @@ test "a six-minute cloth doesn't open as a sliver" {
 
 test "every cloth opens at its head, and nearly fills the window's width" (
   any_birth: AnyBirth,
-  boat: Listener,
+  listener: Listener,
 ) {
-  picture = svg(Drift(any_birth.composed() else return, boat))
+  picture = svg(Drift(any_birth.composed() else return, listener))
   expect 1000.0 <= printed.pixels_wide(picture) <= 1380.0  // That leaves room for a scroll bar.
   expect printed.pixels_above_head(picture) < 1.0
 }

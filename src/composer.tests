@@ -111,13 +111,13 @@ fn locking_again_at(slip: Int, pulse: Pulse, span: Span) -> Birth {
 // there.
 fn expect_refusal_only_for_cause(slip: Int, pulse: Pulse, span: Span) {
   written = locking_again_at(slip, pulse, span)
-  parts = arrange(written, written.share else panic("expected a share"))
-  is_passed = parts.water().slip_ms(1.0) <= slip * pulse <= parts.water().slip_ms(0.0)
+  score = arrange(written, written.share else panic("expected a share"))
+  is_passed = score.water().slip_ms(1.0) <= slip * pulse <= score.water().slip_ms(0.0)
   is_heard = [0, 100].any(at => {
-    not ear.sayings(written, Drift(parts, Listener { from: at, to: at }).arrivals).is_empty()
+    not ear.sayings(written, Drift(score, Listener { from: at, to: at }).arrivals).is_empty()
   })
 
-  is_refused = (compose(written).score != parts) catch :share_cannot_hide { true }
+  is_refused = (compose(written).score != score) catch :share_cannot_hide { true }
   expect is_refused == (is_passed or is_heard)
 }
 
@@ -139,16 +139,16 @@ test "a slip starts to refuse a share at just the millisecond that it brings the
   expect_refusal_only_for_cause(slip, pulse, span)
 }
 
-fn expect_same_playing(played: Drift, boat: Listener) {
-  night = listen(played, boat) catch _ {
-    expect boat.only is none and boat.passage() is not :whole
+fn expect_same_playing(played: Drift, listener: Listener) {
+  night = listen(played, listener) catch _ {
+    expect listener.only is none and listener.passage() is not :whole
     return
   }
 
   expect night.length_ms == played.length_ms
   for drummer in Drummer.all {
     heard = night.arrivals.filter(arrival => arrival.drummer == drummer).map(each => each.stroke)
-    if boat.only is some(lone) and lone != drummer {
+    if listener.only is some(lone) and lone != drummer {
       expect heard.is_empty()
     } else {
       expect heard == birth.strokes_of(played.score.part(drummer))
@@ -162,9 +162,9 @@ fn expect_same_playing(played: Drift, boat: Listener) {
 
 test "every listener hears the same playing, and the name only at the bend" (
   any_birth: AnyBirth,
-  boat: Listener,
+  listener: Listener,
 ) {
-  expect_same_playing(Drift(any_birth.composed() else return), boat)
+  expect_same_playing(Drift(any_birth.composed() else return), listener)
 }
 
 test "where some passages are refused, the rest hear the same playing and no name off the bend" {

@@ -15,8 +15,8 @@ test "a stroke is late by its distance from the boat, and by nothing else" (any_
   water = night.score.water()
   for arrival in night.arrivals {
     played_ms = night.score.played_ms(arrival.drummer, 0) + arrival.pulse * night.score.birth.pulse
-    boat = water.boat(F64(arrival.heard_ms) / F64(night.length_ms))
-    metres = (boat.x - water.drum(arrival.drummer).x).hypot(boat.y)
+    at = water.boat(F64(arrival.heard_ms) / F64(night.length_ms))
+    metres = (at.x - water.drum(arrival.drummer).x).hypot(at.y)
     expect (F64(arrival.heard_ms - played_ms) - metres / 340.0 * 1000.0).abs() < 1.0
     expect 0 <= arrival.heard_ms <= night.length_ms - quiet_end_ms
   }
@@ -24,13 +24,13 @@ test "a stroke is late by its distance from the boat, and by nothing else" (any_
 
 test "on any passage, each stroke is heard where its sound meets the boat" (
   any_birth: AnyBirth,
-  boat: Listener,
+  listener: Listener,
 ) {
-  night = Drift(any_birth.composed() else return, boat)
+  night = Drift(any_birth.composed() else return, listener)
   water = night.score.water()
   for arrival in night.arrivals {
     gone = F64(arrival.heard_ms) / F64(night.length_ms)
-    at = water.boat((F64(boat.from) * (1.0 - gone) + F64(boat.to) * gone) / 100.0)
+    at = water.boat((F64(listener.from) * (1.0 - gone) + F64(listener.to) * gone) / 100.0)
     metres = (at.x - water.drum(arrival.drummer).x).hypot(at.y)
     late_ms = arrival.heard_ms - night.score.played_ms(arrival.drummer, arrival.pulse)
     expect (F64(late_ms) - metres / 340.0 * 1000.0).abs() < 1.0
@@ -40,10 +40,10 @@ test "on any passage, each stroke is heard where its sound meets the boat" (
 // The praise fills its round, so both drummers play as late as they ever can.
 test "the last stroke rings out before the night ends, wherever the boat is" {
   water = "pulse 100\nriver {each(300, 1500)}"
-  parts =
+  score =
     samples.composed("{water}\nname Ni = HL/H\npraise p = {"L".repeat(40)}\nindigo p\nochre p")
   for to in 0..=100 {
-    night = Drift(parts, Listener { from: 100 - to, to })
+    night = Drift(score, Listener { from: 100 - to, to })
     left_ms = night.length_ms - night.arrivals[night.arrivals.size - 1].heard_ms
     expect left_ms * timbre.samples_per_ms >= timbre.stroke_samples
   }

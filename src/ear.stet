@@ -190,19 +190,19 @@ pub spec fn is_said_only_at_bend(night: Drift) -> Bool {
   }
 }
 
-spec fn is_midway(saying: [Arrival], boat: Listener, length_ms: Int) -> Bool {
+spec fn is_midway(saying: [Arrival], listener: Listener, length_ms: Int) -> Bool {
   (any arrival in saying {
-    3 * weigh_ends(boat, arrival.heard_ms, length_ms) >= 100 * length_ms
+    3 * weigh_ends(listener, arrival.heard_ms, length_ms) >= 100 * length_ms
   })
     and any arrival in saying {
-      3 * weigh_ends(boat, arrival.heard_ms, length_ms) <= 200 * length_ms
+      3 * weigh_ends(listener, arrival.heard_ms, length_ms) <= 200 * length_ms
     }
 }
 
 // Weighs a passage's start by the time that's left, and its end by the time that's gone. Divided by
 // the night's length, that's the boat's place.
-spec fn weigh_ends(boat: Listener, time_ms: Int, length_ms: Int) -> Int {
-  boat.from * (length_ms - time_ms) + boat.to * time_ms
+spec fn weigh_ends(listener: Listener, time_ms: Int, length_ms: Int) -> Int {
+  listener.from * (length_ms - time_ms) + listener.to * time_ms
 }
 
 spec fn is_in_step(saying: [Arrival], pulse_ms: Int) -> Bool {

@@ -40,10 +40,10 @@ test "a saying is still heard when the other drum joins in on any of its strokes
   lags: (Lag, Lag?, Lag?),
 ) {
   night = Drift(any_birth.composed() else return)
-  parts = night.score
+  score = night.score
   var doubled = copy night.arrivals
   for index, arrival in night.arrivals {
-    is_name = arrival.pulse % parts.round_size < parts.name.size
+    is_name = arrival.pulse % score.round_size < score.name.size
     if not is_name or not (0.375 <= night.progress(arrival.heard_ms) <= 0.625) { continue }
     lag = [some(lags.0), lags.1, lags.2][index % 3] else continue
     drummer = Drummer.all[1 - Int(arrival.drummer)]
@@ -51,18 +51,18 @@ test "a saying is still heard when the other drum joins in on any of its strokes
   }
 
   doubled.sort_by_int(arrival => arrival.heard_ms)
-  expect sayings(parts.birth, doubled) == sayings(parts.birth, night.arrivals)
+  expect sayings(score.birth, doubled) == sayings(score.birth, night.arrivals)
 }
 
 // The times at which each round's name begins and ends, as its strokes reach the boat.
 fn times_of_name(night: Drift) -> List<(Int, Int)> {
-  parts = night.score
-  var times = List.filled(parts.rounds(), (0, 0))
+  score = night.score
+  var times = List.filled(score.rounds(), (0, 0))
   for arrival in night.arrivals {
-    edit round = times[arrival.pulse / parts.round_size]
-    in_round = arrival.pulse % parts.round_size
+    edit round = times[arrival.pulse / score.round_size]
+    in_round = arrival.pulse % score.round_size
     if in_round == 0 { round.0 = arrival.heard_ms }
-    if in_round == parts.name.size - 1 { round.1 = arrival.heard_ms }
+    if in_round == score.name.size - 1 { round.1 = arrival.heard_ms }
   }
 
   times
@@ -100,19 +100,19 @@ test "however the name is shared, it's said all through the bend, and takes both
     return
   }
 
-  parts = samples.rains_with_share(share)
-  night = Drift(parts)
+  score = samples.rains_with_share(share)
+  night = Drift(score)
   expect_name_in_each_round_of_bend(night)
-  for start_ms in sayings(parts.birth, night.arrivals) {
+  for start_ms in sayings(score.birth, night.arrivals) {
     expect 0.3 < night.progress(start_ms) < 0.7
   }
 
   for at in [38, 62] {
-    expect sayings(parts.birth, Drift(parts, Listener { from: at, to: at }).arrivals).size == 24
+    expect sayings(score.birth, Drift(score, Listener { from: at, to: at }).arrivals).size == 24
   }
 
   for only in Drummer.all {
-    expect sayings(parts.birth, Drift(parts, Listener { from: 50, to: 50, only }).arrivals)
+    expect sayings(score.birth, Drift(score, Listener { from: 50, to: 50, only }).arrivals)
       .is_empty()
   }
 }
@@ -139,10 +139,10 @@ test "moored from 38 to 62, the name is heard in every round" (
   any_birth: AnyBirth,
   inside: InBend,
 ) {
-  parts = any_birth.composed() else return
+  score = any_birth.composed() else return
   for at in [38, inside, 62] {
-    night = Drift(parts, Listener { from: at, to: at })
-    heard = Set.of(sayings(parts.birth, night.arrivals))
+    night = Drift(score, Listener { from: at, to: at })
+    heard = Set.of(sayings(score.birth, night.arrivals))
     for (start_ms, _) in times_of_name(night) { expect heard.has(start_ms) }
     expect hears_name_only_at_bend(night)
   }
@@ -155,9 +155,9 @@ fn counts_as_bend(night: Drift, start_ms: Int) -> Bool {
 }
 
 test "a moored boat is at the bend from 34 to 66" {
-  parts = samples.rains()
+  score = samples.rains()
   for at in 0..=100 {
-    expect counts_as_bend(Drift(parts, Listener { from: at, to: at }), 0) == (34 <= at <= 66)
+    expect counts_as_bend(Drift(score, Listener { from: at, to: at }), 0) == (34 <= at <= 66)
   }
 }
 
@@ -173,12 +173,12 @@ test "one drum never says the name, adrift, on any passage or moored at the bend
   chosen: Listener,
   only: Drummer,
 ) {
-  parts = any_birth.composed() else return
+  score = any_birth.composed() else return
   for (from, to) in [(0, 100), (chosen.from, chosen.to), (50, 50)] {
-    both = Drift(parts, Listener { from, to }).arrivals
-    alone = Drift(parts, Listener { from, to, only }).arrivals
+    both = Drift(score, Listener { from, to }).arrivals
+    alone = Drift(score, Listener { from, to, only }).arrivals
     expect alone == both.filter(arrival => arrival.drummer == only)
-    expect sayings(parts.birth, alone).is_empty()
+    expect sayings(score.birth, alone).is_empty()
   }
 }
 

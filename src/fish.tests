@@ -68,33 +68,33 @@ fn run_together(left: Printed, right: Printed) -> Bool {
 // Where the fish is whole.
 
 test "from 38 to 62, every round has a whole fish" (any_birth: AnyBirth, from: InBend, to: InBend) {
-  parts = any_birth.composed() else return
-  for boat in [Listener { from: 38, to: 62 }, Listener { from, to }] {
-    marks = printed.marks(svg(Drift(parts, boat)))
-    expect seamless_fish(marks, parts.round_size).size == parts.rounds()
-    expect fish_at_a_glance(marks).size == parts.rounds()
+  score = any_birth.composed() else return
+  for listener in [Listener { from: 38, to: 62 }, Listener { from, to }] {
+    marks = printed.marks(svg(Drift(score, listener)))
+    expect seamless_fish(marks, score.round_size).size == score.rounds()
+    expect fish_at_a_glance(marks).size == score.rounds()
   }
 }
 
 // Besides being whole, a fish has to spell the name in both dyes, and match what the ear hears.
 fn expect_fish_only_at_bend(night: Drift) {
-  parts = night.score
+  score = night.score
   marks = printed.marks(svg(night))
-  whole = seamless_fish(marks, parts.round_size)
+  whole = seamless_fish(marks, score.round_size)
   for fish in whole {
-    expect fish.map(mark => mark.stroke) == birth.strokes_of(parts.birth.name.marks)
+    expect fish.map(mark => mark.stroke) == birth.strokes_of(score.birth.name.marks)
     expect Drummer.all.all(drummer => fish.any(mark => mark.drummer == drummer))
     expect night.progress(fish[fish.size - 1].time_ms()) > 0.3
     expect night.progress(fish[0].time_ms()) < 0.7
   }
 
   // In the bend, all that's printed while the name is being said is one whole fish.
-  name_ms = parts.name.size * parts.birth.pulse
-  starts = ear.sayings(parts.birth, night.arrivals).filter(start_ms => {
+  name_ms = score.name.size * score.birth.pulse
+  starts = ear.sayings(score.birth, night.arrivals).filter(start_ms => {
     0.375 <= night.progress(start_ms) and night.progress(start_ms + name_ms) <= 0.625
   })
 
-  expect starts.size >= parts.rounds() / 4 - 1
+  expect starts.size >= score.rounds() / 4 - 1
   times = marks.map(mark => mark.time_ms())
   for start_ms in starts {
     first = times.partition_point(time_ms => time_ms < start_ms)
@@ -111,9 +111,9 @@ test "as printed, the slices join into a fish all through the bend, and nowhere 
 
 test "on any passage, a whole fish takes both dyes and is near the bend" (
   any_birth: AnyBirth,
-  boat: Listener,
+  listener: Listener,
 ) {
-  night = Drift(any_birth.composed() else return, boat)
+  night = Drift(any_birth.composed() else return, listener)
   for fish in seamless_fish(printed.marks(svg(night)), night.score.round_size) {
     expect Drummer.all.all(drummer => fish.any(mark => mark.drummer == drummer))
     expect fish.any(mark => 0.3 < night.progress(mark.time_ms()) < 0.7)
@@ -166,14 +166,14 @@ test "on any passage, the fish looks broken where the drums are half a pulse out
   any_birth: AnyBirth,
   chosen: Listener,
 ) {
-  parts = any_birth.composed() else return
-  for boat in [Listener {}, chosen] { expect_fish_only_in_step(Drift(parts, boat)) }
+  score = any_birth.composed() else return
+  for listener in [Listener {}, chosen] { expect_fish_only_in_step(Drift(score, listener)) }
 }
 
 test "with any share of the first rains, the fish looks broken where the drums are out of step" {
-  parts = samples.rains_with_share(each(samples.every_share(6))) catch :share_cannot_hide { return }
-  for boat in [Listener {}, Listener { from: 25, to: 75 }] {
-    expect_fish_only_in_step(Drift(parts, boat))
+  score = samples.rains_with_share(each(samples.every_share(6))) catch :share_cannot_hide { return }
+  for listener in [Listener {}, Listener { from: 25, to: 75 }] {
+    expect_fish_only_in_step(Drift(score, listener))
   }
 }
 

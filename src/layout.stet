@@ -13,14 +13,14 @@ pub data Layout { start_ms: Int, row_ms: Int, rows: Int, pulse_width: F64 }
 
 // The rows are cut so that the name is in the middle of the cloth at the bend.
 pub fn Layout.new(night: Drift) -> Layout {
-  parts = night.score
-  row_ms = parts.round_ms()
-  mid_name_ms = parts.meeting_ms() + (parts.name.size - 1) * parts.birth.pulse / 2
+  score = night.score
+  row_ms = score.round_ms()
+  mid_name_ms = score.meeting_ms() + (score.name.size - 1) * score.birth.pulse / 2
   first_ms = night.arrivals[0].heard_ms
   last_ms = night.arrivals[night.arrivals.size - 1].heard_ms
   start_ms = first_ms - (first_ms - mid_name_ms + row_ms / 2).floor_mod(row_ms)
   rows = (last_ms - start_ms) / row_ms + 1
-  Layout { start_ms, row_ms, rows, pulse_width: row_width / F64(parts.round_size) }
+  Layout { start_ms, row_ms, rows, pulse_width: row_width / F64(score.round_size) }
 }
 
 pub fn Layout.point(self, heard_ms: Int) -> Point {

@@ -3,15 +3,15 @@ import ./samples { AnyBirth }
 // How many pulses apart the name's marks have slid along the row in each round: 0 if the two plates
 // are in register.
 fn misregister(night: Drift) -> List<F64> {
-  parts = night.score
+  score = night.score
   page = Layout(night)
-  var offsets = List.filled(parts.rounds(), List<F64>())
+  var offsets = List.filled(score.rounds(), List<F64>())
   for arrival in night.arrivals {
-    in_round = arrival.pulse % parts.round_size
-    if in_round >= parts.name.size { continue }
+    in_round = arrival.pulse % score.round_size
+    if in_round >= score.name.size { continue }
     at = page.point(arrival.heard_ms)
     unrolled = at.x + (at.y - row_y(0)) / row_height * row_width
-    offsets[arrival.pulse / parts.round_size].push(unrolled / page.pulse_width - F64(in_round))
+    offsets[arrival.pulse / score.round_size].push(unrolled / page.pulse_width - F64(in_round))
   }
 
   offsets.map(round => (round.max() else 0.0) - (round.min() else 0.0))

@@ -36,7 +36,7 @@ test "a line fits its panel, and isn't shrunk to much less" (runs: [(Glyph, Run)
 }
 
 test "the head names a chosen passage, and a lone drum" {
-  (boat, words) = each(
+  (listener, words) = each(
     (Listener { from: 50, to: 50 }, "the boat is moored at 50"),
     (Listener { to: 39 }, "the boat goes downstream from 0 to 39"),
     (Listener { only: :indigo }, "only indigo is heard"),
@@ -46,7 +46,7 @@ test "the head names a chosen passage, and a lone drum" {
     ),
   )
 
-  expect head(Drift(samples.rains(), boat), :reed).into_text().ends_with(">{words}</text>")
+  expect head(Drift(samples.rains(), listener), :reed).into_text().ends_with(">{words}</text>")
 }
 
 test "the whole drift isn't named" {

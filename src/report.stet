@@ -7,17 +7,17 @@ import ./score { Score }
 const margin = 8
 
 pub fn text(night: Drift) -> Text {
-  parts = night.score
-  written = parts.birth
-  wait_ms = parts.played_ms(:ochre, 0) - parts.played_ms(:indigo, 0)
+  score = night.score
+  written = score.birth
+  wait_ms = score.played_ms(:ochre, 0) - score.played_ms(:indigo, 0)
   lone_drum = if night.listener.only is some(lone) { "Only {lone.name} is heard. " } else { "" }
   """
     {written.title}
     {written.name.label} = {spell(written.name.marks)}
 
-    {rounds_of(parts, :indigo)}
-    {rounds_of(parts, :ochre)}
-    {"the bend".pad_end(margin)}  {spell(parts.name)}
+    {rounds_of(score, :indigo)}
+    {rounds_of(score, :ochre)}
+    {"the bend".pad_end(margin)}  {spell(score.name)}
 
     The drums are {written.span} m apart, with a pulse of {written.pulse} ms. Ochre begins {wait_ms} ms after indigo.
     {describe_passage(night)} {lone_drum}{when_heard(night)}
@@ -25,11 +25,11 @@ pub fn text(night: Drift) -> Text {
 }
 
 // One line for each phrase in a drummer's line, showing a round that has it.
-fn rounds_of(parts: Score, drummer: Drummer) -> Text {
+fn rounds_of(score: Score, drummer: Drummer) -> Text {
   var lines = List<Text>(), round = 0
-  for repeat in parts.birth.line(drummer) {
+  for repeat in score.birth.line(drummer) {
     heading = if round == 0 { drummer.name } else { "" }
-    marks = parts.part(drummer)[round * parts.round_size..(round + 1) * parts.round_size]
+    marks = score.part(drummer)[round * score.round_size..(round + 1) * score.round_size]
     lines.push("{heading.pad_end(margin)}  {spell(marks)}  {repeat.phrase.label} x{repeat.times}")
     round += repeat.times
   }

@@ -16,7 +16,7 @@ fn text_of(file: [u8]) -> Text { file.utf8() else panic("an example is text") }
 
 pub fn composed(text: Str) -> Score { composer.compose(notation.parse(text)).score }
 
-// The parts for one of the even deals, whether or not it hides the name.
+// The score for one of the even deals, whether or not it hides the name.
 pub fn dealt(written: Birth, attempt: Int) -> Score {
   arrange(written, composer.even_deal(written, attempt))
 }

@@ -42,7 +42,7 @@ pub type Score {
   claim plays_line(@indigo, @birth.indigo, @name.size, @round_size)
   claim plays_line(@ochre, @birth.ochre, @name.size, @round_size)
 
-// Returns the parts for one deal of the name, which may give it away. `players` has a drummer for
+// Returns the score for one deal of the name, which may give it away. `players` has a drummer for
 // each of the name's strokes.
 pub fn arrange(birth: Birth, players: [Drummer]) -> Score {
   require not is_too_long(birth)

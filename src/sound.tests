@@ -48,7 +48,7 @@ fn read_strokes(picture: Str, pulse_ms: Int) -> List<Arrival> {
 
 test "the sound is the cloth played back: each mark's stroke, on its dye's drum" {
   set_time_limit(120s)
-  parts = samples.composed("""
+  score = samples.composed("""
     pulse 100
     river 300
     name Ni = HL/
@@ -59,7 +59,7 @@ test "the sound is the cloth played back: each mark's stroke, on its dye's drum"
     """)
 
   night = Drift(
-    parts,
+    score,
     each(Listener {}, Listener { from: 90, to: 0 }, Listener { from: 0, to: 0, only: :ochre }),
   )
   strokes = read_strokes(cloth.svg(night), 100)
@@ -106,11 +106,11 @@ test "at each place a drum has one loudness and one side, however the boat came 
   at: Place,
   drummer: Drummer,
 ) {
-  parts = samples.composed("river 666\nname Ni = HL/H\npraise p = LL\nindigo p\nochre p")
-  expect Drift(parts).length_ms % 100 == 0  // So a moving boat is at each place on a millisecond.
+  score = samples.composed("river 666\nname Ni = HL/H\npraise p = LL\nindigo p\nochre p")
+  expect Drift(score).length_ms % 100 == 0  // So a moving boat is at each place on a millisecond.
 
-  adrift = crossing_at(Drift(parts), drummer, at)
-  moored = crossing_at(Drift(parts, Listener { from: at, to: at, only: drummer }), drummer, 7)
-  upstream = crossing_at(Drift(parts, Listener { from: 100, to: 0 }), drummer, 100 - at)
+  adrift = crossing_at(Drift(score), drummer, at)
+  moored = crossing_at(Drift(score, Listener { from: at, to: at, only: drummer }), drummer, 7)
+  upstream = crossing_at(Drift(score, Listener { from: 100, to: 0 }), drummer, 100 - at)
   expect moored == adrift and upstream == adrift
 }
