@@ -22,10 +22,8 @@ None.
     Two signs that overlapped would have to give both, so none may overlap.
 
 ## Other rules
-- A night has 24 rounds, or as many as the longer line of praise.
-- A birth that would be drummed for over six hours is refused, since a WAV file holds little more.
-- A round is filled out with rests to fit the longest praise, and to outlast the greatest slip, which
-  is the most that the river puts one drum out of step with the other.
+- Every round is of one length. It's filled out with rests to fit the longest praise, with two on each
+  side, and to outlast the greatest slip. A slip is how far the river puts the drums out of step.
 - The bend takes a quarter of the drift, however long the night is.
 - The name is heard when its strokes arrive with no others among them, with each gap right to 30 ms,
   and with half a pulse clear on each side. The same stroke from both drums within 30 ms counts as
@@ -36,7 +34,6 @@ None.
   30 ms beyond the greatest slip that way. A share is the only deal that's tried. Without one, the
   drummers take turns with the name's strokes, and up to 200 even deals are tried in all. If each
   gives the name away, the birth is refused to every listener, with no line number.
-- A passage that's refused with both drums is accepted with `--only`.
 - The farther drummer plays harder all night, so that both are equally loud at the bend.
 - A slice strays from the line of its row if the drums are over 30 ms out of step where it's heard,
   even with `--only`. It's slimmer then, but its sign is as large.

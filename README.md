@@ -1,14 +1,56 @@
 # The Name Between the Drums
 
-Two drummers, in two villages on an imaginary river, announce a birth. Neither plays the child's
-name. Its strokes are hidden in both parts, timed so that they fall together only at one bend,
-after crossing different lengths of water.
+This command turns a birth announcement into drumming. Two drummers, indigo and ochre, play it from
+two villages on an imaginary river, and neither plays the child's name. Its strokes are hidden in
+both of their parts, and fall together only at one bend, after crossing different lengths of water.
+The command prints what each drummer plays. It can also save what you would hear from a passing
+boat, as a WAV file, and the score, as an SVG picture of a wax-print cloth.
+
+## A first birth
+
+Run these two commands in this folder. You can leave out `--wav`, `--svg` or both.
 
     stet build
     tmp/main births/rains.birth --wav tmp/rains.wav --svg tmp/rains.svg
 
-That prints what each drummer plays and when to listen, and saves the two files. Either can be
-left out. `births/harvest.birth` and `births/flood.birth` are two more examples.
+Without its comments, `births/rains.birth` says this. `H`, `L`, `/` and `\` are strokes, and `.` is a
+rest. There are two more examples beside it.
+
+    title   A daughter, born in the first rains
+    name    Nimowei Yaumoni = H L / . \ L H
+
+    praise  rain   = H H . H H L . .
+    praise  ferry  = L L . / L . L L
+    praise  heron  = . H \ . H H \ .
+    praise  millet = . L L H . L L /
+
+    indigo  rain x2 heron x2
+    ochre   ferry x3 millet
+
+The command prints this report.
+
+    A daughter, born in the first rains
+    Nimowei Yaumoni = H L / . \ L H
+
+    indigo    H . . . / . . . . . L . . . . H H . H H L . . . .  rain x2
+              H . . . / . . . . . L . . . . . H \ . H H \ . . .  heron x2
+    ochre     . . L . . . . . \ . . . H . . L L . / L . L L . .  ferry x3
+              . . L . . . . . \ . . . H . . . L L H . L L / . .  millet x1
+    the bend  H . L . / . . . \ . L . H
+
+    The drums are 450 m apart, with a pulse of 150 ms. Ochre begins 331 ms after indigo.
+    The drift takes 1:33. The name is heard 7 times, from 0:34 to 0:59.
+
+Each column is one beat, or **pulse**. Each drummer's row is a **round**, which has their strokes of
+the name and then one phrase of praise. So indigo plays the `rain` round twice and the `heron` round
+twice, and then starts again. A night has 24 rounds, or more if a drummer has more praise than that.
+
+The row for the bend is the start of the two rounds laid over each other, which is the name at half
+speed. The choice of who plays each of its strokes is the **deal**, and here the drummers take turns.
+Ochre is nearer to the bend, and begins later so that both drums arrive there together. The last line
+says when to listen, in minutes and seconds.
+
+The two files hold the same night.
 
 - **The sound** is a drift by night from indigo's village to ochre's, best heard on headphones.
   A skin drum on the left and a log drum on the right slide against each other. At the bend they
@@ -21,8 +63,6 @@ left out. `births/harvest.birth` and `births/flood.birth` are two more examples.
   the rows where the name is heard, if there are any. In a browser it opens at its head, 1260
   pixels wide, and scrolls down. Point at a mark's sign to see its stroke and its time. No two signs
   overlap.
-
-A browser is slow to open a very long cloth: half a minute for a night of forty minutes.
 
 The cloth is saved first. If saving the sound then fails, the new cloth stays, beside any older sound.
 
@@ -50,14 +90,7 @@ That passage is refused with exit code 1, and no report is printed and nothing i
 
 ## Writing a birth
 
-    title   A daughter, born in the first rains
-    name    Nimowei Yaumoni = H L / . \ L H
-
-    praise  rain  = H H . H H L . .    # The roof is talking.
-    praise  ferry = L L . / L . L L    # Her mother crosses everyone over.
-
-    indigo  rain x2 ferry
-    ochre   ferry
+A birth is a text file like the one above. Its phrases are written in five marks.
 
 | Mark | Stroke | The drums say | On the cloth |
 |-|-|-|-|
@@ -67,14 +100,14 @@ That passage is refused with exit code 1, and no report is printed and nothing i
 | `\` | a bend down | yau | a falling bar |
 | `.` | a rest | | nothing |
 
-The drum language is invented, and stands for no real one.
+The drum language is invented, and stands for no real one. A birth can have these lines.
 
 | Line | What it gives |
 |-|-|
 | `name LABEL = MARKS` | The one phrase that is the child's name. It begins and ends with a stroke. Five or more strokes are easy to hide, and two or three often can't be. |
 | `praise WORD = MARKS` | A praise phrase. Write as many as you like. |
-| `indigo …`, `ochre …` | The praise that each drummer plays, in order. `x3` plays a phrase three times. |
-| `share WORDS` | Optional: `indigo` or `ochre` for each stroke of the name, in order. Without it, the program chooses. |
+| `indigo …`, `ochre …` | The praise that each drummer plays, in order. `x3` plays a phrase three times. A line that runs out starts again. |
+| `share WORDS` | Optional: `indigo` or `ochre` for each stroke of the name, in order. Without it, the program chooses the deal. |
 | `title TEXT` | Optional: the words at the head of the cloth. |
 | `pulse N` | Optional: milliseconds for each mark of praise, from 100 to 250, or else 150. The name goes at half that speed. |
 | `river N` | Optional: metres between the drums, from 300 to 1500, or else 450. |
@@ -86,6 +119,8 @@ The exit code is 1 if the birth has a mistake or its name can't be hidden, and 2
 or a file that can't be read or saved.
 
 ### Saying who plays the name
+
+A **share** is a deal that you choose yourself.
 
     name   Nimowei Yaumoni = H L / . \ L H
     share  ochre indigo indigo ochre indigo ochre
@@ -100,73 +135,53 @@ from the bend, or if one drummer would play all of it, even with the help of the
 
 ## How it works
 
-Each drummer plays rounds of one length: their share of the name, and then a praise phrase. The
-drummer nearer the bend starts late, by the difference in travel time. At the bend the river turns
-across the valley, along a curve where that difference holds still, so the lock lasts for several
-rounds. Nothing is added there. All night, a stroke with a rest on each side is left to ring, as
-the name's always are, and the others are damped. Only at the bend do the rings fall into order.
+The drummers keep one steady pulse all night, and the one nearer the bend starts late, by the
+difference in travel time. At the bend the river turns across the valley, along a curve where that
+difference holds still, so the lock lasts for several rounds. Nothing is added there. All night, a
+stroke with a rest on each side is left to ring, as the name's always are, and the others are damped.
+Only at the bend do the rings fall into order.
+
+## Limits
+
+- A night can have six hours of drumming at most, and a browser may fail to draw so long a cloth.
+  Even one of forty minutes takes about half a minute to open.
+- Without a share, only even deals are tried, which give each drummer half of the strokes, or as near
+  as can be. So a share may save a name that's refused.
+- With `--svg /dev/stdout`, the report follows the picture, so the result isn't a valid SVG.
+- The break in the fish is thin if a drummer has just one of hundreds of strokes.
 
 ## What's proved, and what's tested
 
-The proofs begin once the notation and the options have been read, and end at the list of strokes
-that reach the boat, from which the sound and the cloth are made. They cover the births and passages
-that are accepted. They don't cover how long a stroke takes to reach the boat, so it's only tested
-that you do hear the name at the bend. Nor do they show that a refusal was needed.
+The proofs begin once the birth and the options have been read, and end at the list of strokes that
+reach the boat. They don't cover how long a stroke takes to get there, or whether a refusal was needed.
 
-**Proved:**
-- Laid side by side, the two parts make exactly the written name in every round, at half speed,
-  with each stroke played by one drummer and no other stroke inside it.
-- If the birth has a share, each stroke of the name is played by the drummer that it gives, and not
-  by the other, in every round.
-- Each drummer plays all of their praise, in the written order, and starts again if it runs out.
-  A round has one phrase after the name, with at least two rests on each side and no other stroke.
-- Each drummer keeps a steady pulse, timed so that both parts reach the middle of the bend together,
-  given the travel times.
-- The listener's choices don't change the parts, their timing or the night's length.
-- Every stroke of a drum that's listened to reaches the boat exactly once, as the same stroke from
-  the same drum, and nothing else does.
+**These are proved** for every birth and passage that's accepted.
+- In every round, the two parts together make exactly the written name, with each stroke played by
+  one drummer. If there's a share, it's the drummer that you chose.
+- Each drummer plays all of their praise, in the written order.
+- Each drummer keeps a steady pulse. Given the travel times, both parts reach the middle of the bend
+  together.
+- Your choice of passage or drum doesn't change the parts, their timing or the night's length.
+- Every stroke of a drum that you listen to reaches the boat once, unchanged, and nothing else does.
 
-**Checked on every run.** If one of these fails, the birth or the passage is refused, or a name with
-no share is dealt again. It's proved that nothing is drawn, sounded, reported or saved until all
-three have passed.
-- Neither part has the name's strokes one after another, in any rhythm. This check is proved to
-  miss none.
-- The name is heard only at the bend, both on the whole drift and on the passage that you chose.
-  This check is proved to miss no saying of the name.
-  - A saying has the name's strokes and no others, with each gap right to 30 ms, and no other stroke
-    within half a pulse of either end. A stroke that both drums play within 30 ms counts as one.
-  - It's at the bend if the boat is within places 33⅓ to 66⅔ for some of it, and the drums are in
-    step to half a pulse.
-  - A near miss can be heard anywhere, such as the whole name with another stroke close behind it.
-- The parts don't make the name when one runs early or late by a whole number of pulses, up to 30 ms
-  beyond the most that the river causes. This check is only tested.
+**These are checked on every run,** and it's proved that nothing is reported or saved until they pass.
+- Neither part has the name's strokes one after another, in any rhythm. This check is proved to miss
+  nothing.
+- The name is heard only at the bend, on the whole drift and on your passage. This check is also
+  proved to miss nothing. It takes the bend to be places 33⅓ to 66⅔, and counts only a clear saying,
+  as NOTES.md defines it, so a near miss can be heard anywhere.
+- The parts don't make the name again when the river puts them whole pulses out of step. This check
+  is only tested.
 
-The birth and the two outputs are also checked to be different files. It's proved that this check
-comes before anything is saved, but the check itself is only tested.
+It's also proved that nothing is saved until the birth and the outputs have been checked to be
+different files. That check is only tested too.
 
-**Only tested:**
-- On generated births, of 24 to about 160 rounds, and on a few longer nights, from 0 to 100: the
-  boat hears the name in every round of the bend, and at least five times. The slices join into a
-  fish all through the bend. There would be no name if sound took no time.
-- On generated births and passages: a stroke is late by its distance alone, one drum never says the
-  name, and a boat moored from 38 to 62 hears it in every round. Read back from the SVG, each arrival
-  has one mark, with its dye, its sign and its time. The fish is whole from 38 to 62, and has a plain
-  gap or step wherever the drums are half a pulse out of step. No sign overlaps another, or is under
-  another stroke's caption. The cloth opens at its head, at least 1000 pixels wide.
-- Generated births come with and without a share. A share changes nothing but who plays the name,
-  and on any passage each slice of the fish is in the dye that the share gives it.
-- On a few births: a drum has one loudness and one side at each place, and the last stroke rings out.
-- The examples are accepted, and so are one long name among generated praise and 59 of the first
-  rains' 64 shares. Among one phrase, a name of four strokes, with any share or none, is refused only
-  if it fails the program's own checks.
-- On generated pulses and rivers, a share whose praise makes the name at one slip is refused only if
-  the drums pass through that slip, or a boat at a landing would hear the name.
-- On one birth that has every kind of stroke, drifting, going upstream and moored with one drum: the
-  WAV is the cloth played back, sample for sample.
-- On the examples, three chosen passages, and a birth whose drummers take turns at praise, with and
-  without a share: `test/listen.py` finds the strokes in the saved WAV, matches their times with the
-  SVG's marks both ways, and picks out the name by its pitches. Where the other drum doesn't cover a
-  stroke, it also hears which drum and stroke it is.
-- Reading the notation and the options, the report, the timbres and the rest of the picture.
-  `slow/overprint.py` looks at one overprint as Chromium draws it, and `slow/browser.py` opens five
-  cloths there and points at every sign.
+**Everything else is only tested,** mostly on generated births and passages. That includes these.
+- You do hear the name at the bend. You never hear it from one drum, and wouldn't if sound took no time.
+- The cloth and the sound have just the strokes that reach the boat. The sound is compared with the
+  cloth on only a few births.
+- The fish is whole from 38 to 62, and plainly broken where the drums are half a pulse out of step.
+- The birth and the options are read correctly, and the report is right.
+
+`stet prove --thorough` runs the proofs, and `stet test --thorough --scripts` runs the tests. The
+scripts in `slow/` are run by hand, since they need Chromium or take minutes.
