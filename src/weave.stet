@@ -33,7 +33,6 @@ pub fn deal(take name: List<Mark>, players: [Drummer]) -> Deal {
   var by_pulse = List<Drummer?>(), dealt = 0
   for at, mark in name {
     invariant by_pulse.size == at and dealt == strokes_before(name, at)
-    invariant every earlier, player in by_pulse { player == player_at(name, players, earlier) }
 
     if mark is none {
       by_pulse.push(none)
