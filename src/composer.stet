@@ -76,18 +76,21 @@ fn try_deal(birth: Birth, players: [Drummer]) -> Drift? {
   if ear.hears_name_only_at_bend(night) { night } else { none }
 }
 
-// Neither part has the whole name, and the two don't make it again when one has slipped by a whole
-// number of pulses. A slip that's just beyond a landing's counts too, since the ear would make up
-// the difference. Slips of part of a pulse aren't tried here, but are left to the ear.
+// Neither part has the whole name, and no slip of a whole number of pulses makes it again. Slips of
+// part of a pulse aren't tried here, but are left to the ear.
 pub fn keeps_secret(score: Score) -> Bool {
+  not secret.has_whole_name(score.indigo, score.birth.name.marks)
+    and not secret.has_whole_name(score.ochre, score.birth.name.marks)
+    and not locks_again(score)
+}
+
+// A slip that's just beyond a landing's counts too, since the ear would make up the difference.
+fn locks_again(score: Score) -> Bool {
   (early_ms, late_ms) = score.water().greatest_slips_ms()
   earliest = -((early_ms + ear.tolerance_ms) / score.birth.pulse)
   latest = (late_ms + ear.tolerance_ms) / score.birth.pulse
-  not secret.has_whole_name(score.indigo, score.birth.name.marks)
-    and not secret.has_whole_name(score.ochre, score.birth.name.marks)
-    and every slip in earliest..=latest {
-      slip == 0 or not secret.sound_name(score.indigo, score.ochre, slip, score.name)
-    }
+  (indigo, ochre, name) = (score.indigo[..], score.ochre[..], score.name[..])
+  any slip in earliest..=latest { slip != 0 and secret.sound_name(indigo, ochre, slip, name) }
 }
 
 // Returns a composed night as this listener hears it. The drummers don't know who's listening, so a
