@@ -47,5 +47,6 @@ fn mark_at(part: [Mark], pulse: Int) -> Mark {
 }
 
 fn blend_into(first: Mark, second: Mark, heard: Mark) -> Bool {
-  (first == heard and (second is none or second == heard)) or (first is none and second == heard)
+  if first is none { return second == heard }
+  first == heard and (second is none or second == heard)
 }

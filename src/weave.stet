@@ -101,16 +101,19 @@ pub fn part(drummer: Drummer, dealt: Deal, praise: [List<Mark>], round_size: Siz
   require round_size > 0
   claim result.size == praise.size * round_size
 
+  own = List.filled_by(dealt.name.size, at => {
+    if dealt.players[at] == drummer { dealt.name[at] } else { none }
+  })
+
   List.filled_by(praise.size * round_size, pulse => {
-    mark_in_round(drummer, dealt, praise[pulse / round_size], pulse % round_size)
+    mark_in_round(own, praise[pulse / round_size], pulse % round_size)
   })
 }
 
-fn mark_in_round(drummer: Drummer, dealt: Deal, praise: [Mark], at: Size) -> Mark {
-  if at < dealt.name.size {
-    return if dealt.players[at] == drummer { dealt.name[at] } else { none }
-  }
+// `own` is the name, with a rest for each stroke that the other drummer plays.
+fn mark_in_round(own: [Mark], praise: [Mark], at: Size) -> Mark {
+  if at < own.size { return own[at] }
 
-  in_praise = at - dealt.name.size - breath
+  in_praise = at - own.size - breath
   if 0 <= in_praise < praise.size { praise[in_praise] } else { none }
 }
